@@ -1,0 +1,16 @@
+# Notes
+
+## Open questions about the spec
+- **What do the two services look like?** SPEC.md gives no API, so README.md defines a small one. Only src/service.stet would change for another.
+- **What does "including ties" ask for?** We take it that suppliers with equal combined scores share a place, and that everyone tied for tenth is listed, so a list can be longer than ten.
+- **Are the scores part of "the list"?** We take the list to be its suppliers, their order and their ties. No request is spent just to learn a winner's exact score, so a score may be shown as a range.
+- **What about a supplier that only one service ranks?** It scores 0 in the other ranking, and can still win.
+- **What does a request cost?** A page and a lookup each cost one request.
+
+## Rules that must always hold
+1. A list that's called final is the one I'd get by reading both rankings in full: the same suppliers, in the same places, with the same ties.
+2. Once the bounds settle the list, no more requests are made.
+3. Scores from different editions of one ranking are never mixed.
+4. No more requests are made than I allowed, and the count that I'm shown is the number that were made.
+5. If the list isn't final, I'm told so, and nobody who could still win is left out without a warning.
+6. A supplier's real combined score is always within the bounds that I'm shown.
