@@ -1,0 +1,170 @@
+// What has been read of one ranking. All of it comes from a single edition.
+import json { Json }
+
+pub type Id = Text where it.size > 0, "can't be empty"
+
+// Scores are exact decimals, so that a tie is never made or lost by rounding.
+pub type Millionths = Decimal(6)
+pub const max_score: Millionths = 1_000_000
+pub type Score = Millionths where 0 <= it <= max_score
+
+pub data Entry is Json { id: Id, score: Score }
+
+// A run of entries, of which the first has `offset` others above it. The edition has `total` in
+// all.
+pub data Page is Json { edition: Id, total: Size, offset: Size, entries: List<Entry> }
+
+// One supplier's score, which is 0 if the edition doesn't list it.
+pub data Lookup { edition: Id, id: Id, score: Score }
+
+// The ways that a service's answers can show that they don't all come from one ranking.
+pub table Contradiction | message: Str {
+  wrong_offset          | "a page doesn't start where it was asked to"
+  wrong_total           | "its pages don't add up to its total"
+  out_of_order          | "its scores aren't in descending order"
+  repeated              | "it lists a supplier twice"
+  lookup_differs        | "a score that was looked up doesn't fit its pages"
+}
+
+pub type Reading {
+  pub readonly edition: Id? = none,  // This is none until the first page has been read.
+  pub readonly total: Size = 0,
+  pub readonly top_scores: List<Score> = [],  // These are the pages' scores, in order.
+  pub readonly paged: Map<Id, Score> = Map(),
+  looked_up: Map<Id, Score> = Map(),
+}
+
+pub fn Reading.new() -> Reading {
+  claim result.is_unread()
+
+  Reading {}
+}
+
+// Returns how many entries have been read from the top.
+pub fn Reading.depth(self) -> Size { @top_scores.size }
+
+pub fn Reading.is_complete(self) -> Bool { @edition is not none and @depth() == @total }
+
+// Returns the highest score that a supplier can have if no page has shown it yet.
+pub fn Reading.ceiling(self) -> Score {
+  if @is_complete() { 0 } else { @top_scores.last() else max_score }
+}
+
+pub fn Reading.known_score(self, id: Id) -> Score? { @paged.get(id) else @looked_up.get(id) }
+
+// Returns the lowest and the highest score that this supplier can have.
+pub fn Reading.range(self, id: Id) -> (Score, Score) {
+  claim every ranking: List<Entry> {
+    if @is_true_of(ranking) { result.0 <= score_in(ranking, id) <= result.1 }
+  }
+
+  if @known_score(id) is some(score) { (score, score) } else { (0, @ceiling()) }
+}
+
+// Adds the next page. A page of another edition, or one that can't be right, empties the reading.
+pub fn Reading.add_page(edit self, page: Page) {
+  claim if old @edition is some(edition) and edition != page.edition { @is_unread() }
+  claim if fails { @is_unread() }
+  claim every ranking: List<Entry> {
+    if (old self).is_true_of(ranking) and page.is_from(ranking, old @depth()) {
+      succeeds and @is_true_of(ranking)
+    }
+  }
+
+  var next = replace(edit self, Reading.new())
+  if next.edition is some(edition) and edition != page.edition { return }
+  next.append(page)
+  self = next
+}
+
+fn Reading.append(edit self, page: Page) {
+  claim every ranking: List<Entry> {
+    if (old self).is_true_of(ranking) and page.is_from(ranking, old @depth()) {
+      succeeds and @is_true_of(ranking)
+    }
+  }
+
+  if page.offset != @depth() { fail Contradiction.wrong_offset }
+  if @edition is not none and page.total != @total { fail Contradiction.wrong_total }
+  left = page.total - page.offset
+  if page.entries.size > left or (page.entries.is_empty() and left > 0) {
+    fail Contradiction.wrong_total
+  }
+
+  @edition = page.edition
+  @total = page.total
+  for entry in page.entries {
+    if entry.score > @ceiling() { fail Contradiction.out_of_order }
+    if @paged.has(entry.id) { fail Contradiction.repeated }
+    @paged[entry.id] = entry.score
+    @top_scores.push(entry.score)
+  }
+
+  if not @looked_up.all((id, score) => @fits_pages(id, score)) { fail Contradiction.lookup_differs }
+}
+
+// Adds a score that was looked up. One of another edition, or one that can't be right, empties the
+// reading.
+pub fn Reading.add_lookup(edit self, lookup: Lookup) {
+  claim if old @edition != lookup.edition { @is_unread() }
+  claim if fails { @is_unread() }
+  claim every ranking: List<Entry> {
+    if (old self).is_true_of(ranking) and lookup.score == score_in(ranking, lookup.id) {
+      succeeds and @is_true_of(ranking)
+    }
+  }
+
+  var next = replace(edit self, Reading.new())
+  if next.edition != lookup.edition { return }
+  if not next.fits_pages(lookup.id, lookup.score) { fail Contradiction.lookup_differs }
+  next.looked_up[lookup.id] = lookup.score
+  self = next
+}
+
+fn Reading.fits_pages(self, id: Id, score: Score) -> Bool {
+  if @paged.get(id) is some(paged) { score == paged } else { score <= @ceiling() }
+}
+
+// ## Terms for claims
+// In these, `ranking` is one whole edition, as its service holds it.
+
+pub spec fn is_ranking(ranking: [Entry]) -> Bool {
+  every j in 0..ranking.size {
+    every i in 0..j {
+      ranking[i].score >= ranking[j].score and ranking[i].id != ranking[j].id
+    }
+  }
+}
+
+pub spec fn is_listed(ranking: [Entry], id: Id) -> Bool {
+  any entry in ranking { entry.id == id }
+}
+
+pub spec fn score_in(ranking: [Entry], id: Id) -> Score {
+  if ranking.find_where(entry => entry.id == id) is some(at) { ranking[at].score } else { 0 }
+}
+
+// True if this page is an honest answer to a request for the entries from `offset` on.
+pub spec fn Page.is_from(self, ranking: [Entry], offset: Int) -> Bool {
+  @offset == offset
+    and @total == ranking.size
+    and (@entries.size > 0 or offset == ranking.size)
+    and @offset + @entries.size <= ranking.size
+    and every i, entry in @entries { entry == ranking[@offset + i] }
+}
+
+pub spec fn Reading.is_unread(self) -> Bool {
+  @edition is none and @top_scores.size == 0 and @paged.size == 0 and @looked_up.size == 0
+}
+
+// True if everything in the reading was read from this ranking, and nothing was skipped.
+pub spec fn Reading.is_true_of(self, ranking: [Entry]) -> Bool {
+  is_ranking(ranking)
+    and (@edition is none or @total == ranking.size)
+    and @top_scores.size <= ranking.size
+    and (every i, score in @top_scores { score == ranking[i].score and @paged.has(ranking[i].id) })
+    and (every id, score in @paged {
+      is_listed(ranking[..@top_scores.size], id) and score == score_in(ranking, id)
+    })
+    and (every id, score in @looked_up { score == score_in(ranking, id) })
+}

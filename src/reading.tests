@@ -1,0 +1,74 @@
+fn page_of(offset: Size, entries: [(Str, Score)], edition: Str = "mon", total: Size = 4) -> Page {
+  Page { edition, total, offset, entries: entries.map(((id, score)) => Entry { id, score }) }
+}
+
+fn first_two() -> Reading {
+  var reading = Reading.new()
+  reading.add_page(page_of(0, [("a", 9), ("b", 7.5)]))
+  reading
+}
+
+test "each page narrows the range of the suppliers that it doesn't show" {
+  expect Reading.new().range("c") == (0, 1_000_000)
+
+  var reading = first_two()
+  expect reading.range("a") == (9, 9) and reading.range("c") == (0, 7.5)
+  expect not reading.is_complete()
+
+  reading.add_page(page_of(2, [("c", 7.5), ("d", 2)]))
+  expect reading.is_complete()
+  expect reading.range("c") == (7.5, 7.5) and reading.range("unlisted") == (0, 0)
+}
+
+test "an empty ranking is complete after one page" {
+  var reading = Reading.new()
+  reading.add_page(page_of(0, [], total: 0))
+  expect reading.is_complete()
+}
+
+test "a lookup fixes one score, and a page can then confirm it" {
+  var reading = first_two()
+  reading.add_lookup(Lookup { edition: "mon", id: "d", score: 2 })
+  expect reading.range("d") == (2, 2) and reading.range("c") == (0, 7.5)
+
+  reading.add_page(page_of(2, [("c", 3), ("d", 2)]))
+  expect reading.is_complete()
+}
+
+test "an answer from another edition empties the reading" {
+  var paged = first_two(), looked_up = first_two()
+  paged.add_page(page_of(2, [("c", 3)], edition: "tue"))
+  looked_up.add_lookup(Lookup { edition: "tue", id: "c", score: 3 })
+  expect paged == Reading.new() and looked_up == Reading.new()
+}
+
+fn refusal_of(page: Page) -> Contradiction? {
+  var reading = first_two()
+  reading.add_lookup(Lookup { edition: "mon", id: "d", score: 2 })
+  reading.add_page(page) catch e {
+    expect reading == Reading.new()
+    return e
+  }
+
+  none
+}
+
+test refusal_of {
+  page_of(2, [("c", 3)])                     => none
+  page_of(3, [("d", 2)])                     => :wrong_offset
+  page_of(2, [("c", 3)], total: 5)           => :wrong_total
+  page_of(2, [])                             => :wrong_total
+  page_of(2, [("c", 3), ("d", 2), ("e", 1)]) => :wrong_total
+  page_of(2, [("c", 8)])                     => :out_of_order
+  page_of(2, [("c", 1), ("d", 2)])           => :out_of_order
+  page_of(2, [("a", 3)])                     => :repeated
+  page_of(2, [("c", 3), ("c", 3)])           => :repeated
+  page_of(2, [("d", 3)])                     => :lookup_differs
+  page_of(2, [("c", 1)])                     => :lookup_differs
+}
+
+test "a lookup can't be above the pages that left it out" {
+  var reading = first_two()
+  expect reading.add_lookup(Lookup { edition: "mon", id: "c", score: 8 }) fails :lookup_differs
+  expect reading == Reading.new()
+}
