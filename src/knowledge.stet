@@ -1,0 +1,168 @@
+// What is known of both rankings, and what follows from it under the buyer's weights.
+import ./reading { Entry, Id, Reading, Score }
+import ./standings { Billionths, Candidate, Field, Places, Standings, Total, Winner }
+
+pub type Side = quality | punctuality
+
+// With these ranges, the largest combined score still fits in a Total.
+pub type Thousandths = Decimal(3)
+pub type Weight = Thousandths where 0 <= it <= 1000, "must be from 0 to 1000"
+pub data Weights { quality: Weight, punctuality: Weight }
+
+pub data Knowledge { weights: Weights, quality: Reading, punctuality: Reading }
+
+pub type Verdict = final(List<Winner>) | open(Standings)
+
+pub fn Weights.combine(self, quality: Score, punctuality: Score) -> Total {
+  Billionths.units(@quality.units * quality.units + @punctuality.units * punctuality.units)
+}
+
+pub fn Knowledge.new(weights: Weights) -> Knowledge {
+  Knowledge { weights, quality: Reading.new(), punctuality: Reading.new() }
+}
+
+pub fn Knowledge.reading(self, side: Side) -> edit Reading {
+  match side {
+    :quality => @quality
+    :punctuality => @punctuality
+  }
+}
+
+fn Knowledge.candidate(self, id: Id) -> Candidate {
+  claim result.id == id
+  claim every full: Editions {
+    if @is_true_of(full) {
+      result.low.units <= full.total(@weights, id) <= result.high.units
+    }
+  }
+
+  quality = @quality.range(id)
+  punctuality = @punctuality.range(id)
+  low = @weights.combine(quality.0, punctuality.0)
+  high = @weights.combine(quality.1, punctuality.1)
+  Candidate { id, low, high }
+}
+
+// Returns each supplier that a page of either ranking has shown.
+fn Knowledge.seen(self) -> List<Id> {
+  claim result.all_distinct(id => id)
+  claim every id: Id {
+    result.has(id) == (@quality.paged.has(id) or @punctuality.paged.has(id))
+  }
+
+  @quality.paged.keys() + @punctuality.paged.keys().filter(id => not @quality.paged.has(id))
+}
+
+fn Knowledge.field(self) -> Field {
+  claim every full: Editions {
+    if @is_true_of(full) {
+      result.is_true_of(full.everyone(), id => full.total(@weights, id))
+    }
+  }
+
+  candidates = @seen().map(id => @candidate(id))
+  if @quality.is_complete() and @punctuality.is_complete() {
+    return Field { candidates, unseen_high: none }
+  }
+
+  Field { candidates, unseen_high: @weights.combine(@quality.ceiling(), @punctuality.ceiling()) }
+}
+
+pub fn Knowledge.verdict(self, places: Places) -> Verdict {
+  claim every full: Editions {
+    if @is_true_of(full) { result.is_right_for(full, @weights, places) }
+  }
+
+  field = @field()
+  now = field.standings(places)
+  spec judged = now
+  verdict: Verdict = if now.winners() is some(winners) { :final(winners) } else { :open(now) }
+  prove every full: Editions {
+    if @is_true_of(full) { verdict.is_right_for(full, @weights, places) }
+  } by {
+    verdict_is_right(field, judged, verdict, full, @weights, places)
+  }
+
+  verdict
+}
+
+// ## Terms for claims
+
+// One whole edition of each ranking.
+pub data Editions { quality: List<Entry>, punctuality: List<Entry> }
+
+pub spec fn Editions.everyone(self) -> [Id] {
+  claim every id: Id {
+    result.has(id) == (reading.is_listed(@quality, id) or reading.is_listed(@punctuality, id))
+  }
+
+  claim if reading.is_ranking(@quality) and reading.is_ranking(@punctuality) {
+    result.all_distinct(id => id)
+  }
+
+  @quality.map(entry => entry.id)
+    + @punctuality.map(entry => entry.id).filter(id => not reading.is_listed(@quality, id))
+}
+
+// A supplier's real combined score, in billionths.
+pub spec fn Editions.total(self, weights: Weights, id: Id) -> Int {
+  weights.quality.units * reading.score_in(@quality, id).units
+    + weights.punctuality.units * reading.score_in(@punctuality, id).units
+}
+
+pub spec fn Editions.is_within(self, weights: Weights, bounds: Candidate) -> Bool {
+  bounds.low.units <= @total(weights, bounds.id) <= bounds.high.units
+}
+
+pub spec fn Knowledge.is_true_of(self, full: Editions) -> Bool {
+  @quality.is_true_of(full.quality) and @punctuality.is_true_of(full.punctuality)
+}
+
+pub spec fn Verdict.is_right_for(self, full: Editions, weights: Weights, places: Int) -> Bool {
+  match self {
+    :final(winners) => standings.is_exact_list(
+      winners,
+      places,
+      full.everyone(),
+      id => full.total(weights, id),
+    ) and every winner in winners { full.is_within(weights, winner.candidate) }
+    :open(now) => now.miss_nobody(places, full.everyone(), id => full.total(weights, id))
+      and every each in now.contenders { full.is_within(weights, each) }
+  }
+}
+
+proof fn verdict_is_right(
+  field: Field,
+  now: Standings,
+  verdict: Verdict,
+  full: Editions,
+  weights: Weights,
+  places: Int,
+) {
+  require field.is_true_of(full.everyone(), id => full.total(weights, id))
+  require now.are_of(field, places), places >= 1
+  require match verdict {
+    :final(winners) => now.are_settled() and now.are_placed_as(winners)
+    :open(shown) => shown == now
+  }
+
+  claim verdict.is_right_for(full, weights, places)
+
+  standings.contenders_miss_nobody(
+    field,
+    now,
+    places,
+    full.everyone(),
+    id => full.total(weights, id),
+  )
+  if verdict is :final(winners) {
+    standings.settled_list_is_exact(
+      field,
+      now,
+      winners,
+      places,
+      full.everyone(),
+      id => full.total(weights, id),
+    )
+  }
+}
