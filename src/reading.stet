@@ -15,7 +15,7 @@ pub data Entry is Json { id: Id, score: Score }
 pub data Page is Json { edition: Id, total: Size, offset: Size, entries: List<Entry> }
 
 // One supplier's score, which is 0 if the edition doesn't list it.
-pub data Lookup { edition: Id, id: Id, score: Score }
+pub data Lookup is Json { edition: Id, id: Id, score: Score }
 
 // The ways that a service's answers can show that they don't all come from one ranking.
 pub table Contradiction | message: Str {
