@@ -13,6 +13,13 @@ pub data Knowledge { weights: Weights, quality: Reading, punctuality: Reading }
 
 pub type Verdict = final(List<Winner>) | open(Standings)
 
+pub fn Weights.of(self, side: Side) -> Weight {
+  match side {
+    :quality => @quality
+    :punctuality => @punctuality
+  }
+}
+
 pub fn Weights.combine(self, quality: Score, punctuality: Score) -> Total {
   Billionths.units(@quality.units * quality.units + @punctuality.units * punctuality.units)
 }
@@ -26,6 +33,11 @@ pub fn Knowledge.reading(self, side: Side) -> edit Reading {
     :quality => @quality
     :punctuality => @punctuality
   }
+}
+
+// True if this ranking counts toward the scores, and none of it has been read.
+pub fn Knowledge.needs_first_page(self, side: Side) -> Bool {
+  @weights.of(side) > 0 and @reading(side).edition is none
 }
 
 fn Knowledge.candidate(self, id: Id) -> Candidate {

@@ -21,7 +21,8 @@ pub fn suppliers_of(drawn: [Drawn]) -> List<Supplier> {
 // Returns the place and id of each supplier that has fewer than `places` others ahead of it.
 pub fn best(suppliers: [Supplier], weights: (Int, Int), places: Int) -> List<(Int, Id)> {
   listed = suppliers.filter(each => each.quality is not none or each.punctuality is not none)
-  totals = listed.map(each => weights.0 * (each.quality else 0) + weights.1 * (each.punctuality else 0))
+  totals =
+    listed.map(each => weights.0 * (each.quality else 0) + weights.1 * (each.punctuality else 0))
   var list = List<(Int, Id)>()
   for at, each in listed {
     ahead = totals.count(total => total > totals[at])
