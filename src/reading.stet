@@ -29,6 +29,7 @@ pub table Contradiction | message: Str {
 pub type Reading {
   pub readonly edition: Id? = none,  // This is none until the first page has been read.
   pub readonly total: Size = 0,
+  pub readonly page_count: Size = 0,
   pub readonly top_scores: List<Score> = [],  // These are the pages' scores, in order.
   pub readonly paged: Map<Id, Score> = Map(),
   looked_up: Map<Id, Score> = Map(),
@@ -93,6 +94,7 @@ fn Reading.append(edit self, page: Page) {
 
   @edition = page.edition
   @total = page.total
+  @page_count += 1
   for entry in page.entries {
     if entry.score > @ceiling() { fail Contradiction.out_of_order }
     if @paged.has(entry.id) { fail Contradiction.repeated }

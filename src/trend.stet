@@ -1,0 +1,42 @@
+// Guesses how a ranking goes on below the part that has been read. These guesses only choose
+// requests, and never narrow a bound, so floats will do.
+import ./knowledge { Weight }
+import ./reading { Reading }
+
+pub data Trend {
+  pages_left: F64,
+  // How much each further page takes off the upper bounds that depend on this ranking.
+  fall_per_page: F64,
+  // How many more pages a run of tied scores goes on for, before they fall at all.
+  flat_pages: F64,
+}
+
+// A ranking that's complete or unread has nothing to go by, and is expected not to fall.
+pub fn of(read: Reading, weight: Weight) -> Trend {
+  if read.is_complete() or read.depth() == 0 {
+    return Trend { pages_left: 0.0, fall_per_page: 0.0, flat_pages: 0.0 }
+  }
+
+  scores = read.top_scores[..]
+  last = scores.size - 1
+  page_size = F64(scores.size) / F64(read.page_count)
+  pages_left = (F64(read.total - scores.size) / page_size).ceil()
+
+  // Scores often drop fastest at the very top, so the later half is the better guide. If all that
+  // has been read is tied, all we know is that the ceiling is 0 after the last page.
+  from = if scores[last / 2] > scores[last] { last / 2 } else { 0 }
+  fall = if scores[from] > scores[last] {
+    F64(scores[from] - scores[last]) / F64(last - from) * page_size
+  } else {
+    F64(scores[last]) / pages_left
+  }
+
+  // A run of ties is taken to be half over.
+  tied = last - scores.partition_point(score => score > scores[last])
+  Trend { pages_left, fall_per_page: fall * F64(weight), flat_pages: F64(tied) / page_size }
+}
+
+pub fn Trend.fall_after(self, pages: F64) -> F64 { max(pages - @flat_pages, 0.0) * @fall_per_page }
+
+// How far below its upper bound a score from the unread part is likely to be, at most.
+pub fn Trend.fall_to_end(self) -> F64 { @pages_left * @fall_per_page }
