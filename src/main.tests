@@ -5,6 +5,7 @@ import server/scenarios {
   set_peer_behavior,
 }
 import ./model { Drawn, Small, Supplier }
+import ./reading { Lookup }
 
 with scenarios
 
@@ -22,6 +23,11 @@ Rankings is Peers {
       ["GET", "ranking"] => {
         offset = request.query["offset"].to_int() else panic("the offset is a number")
         FakeResponse { body: json.encode(model.page(entries, "e0", offset, @page_size)) }
+      }
+      ["GET", "score"] => {
+        id = request.query["id"]
+        score = entries.first_where(entry => entry.id == id)?.score else 0
+        FakeResponse { body: json.encode(Lookup { edition: "e0", id, score }) }
       }
       else => FakeResponse { status: 404 }
     }
@@ -64,6 +70,15 @@ fn six() -> List<Supplier> {
   ]
 }
 
+// Two suppliers lead on quality, but are 50 pages down on punctuality.
+fn late_leaders() -> List<Supplier> {
+  crowd = List.filled_by(100, n => Supplier { id: "s{n}", quality: 100 - n, punctuality: 100 + n })
+  crowd + [
+    Supplier { id: "acme", quality: 900, punctuality: 20 },
+    Supplier { id: "bolt", quality: 890, punctuality: 40 },
+  ]
+}
+
 // ## Tests
 
 test "it lists the winners and their ties without reading everything"
@@ -78,7 +93,7 @@ test "it lists the winners and their ties without reading everything"
           2  cogs      85.5
 
       Editions: quality e0, punctuality e0
-      Requests: 4 of 500
+      Requests: 4 of 500 (3 pages, 1 lookup)
 
       """
     expect best("--top 2") == CommandResult { stdout: expected }
@@ -99,7 +114,7 @@ test "when the allowance runs out, it lists the contenders"
       (anyone not yet seen)  up to 90.5
 
       Editions: quality e0, punctuality e0
-      Requests: 2 of 2
+      Requests: 2 of 2 (2 pages, 0 lookups)
 
       """
     expect best("--top 2 --allowance 2") == CommandResult { exit_code: 1, stdout: expected }
@@ -112,6 +127,32 @@ test "when the allowance runs out, it lists the contenders"
 test "a list that the last allowed request settles is final"
     with Peers = Rankings { suppliers: six() } {
   with_services(() => { expect best("--top 2 --allowance 4").exit_code == 0 })
+}
+
+test "it looks up scores that are many pages away"
+    with Peers = Rankings { suppliers: late_leaders() } {
+  with_services(() => {
+    run = best("--top 2")
+    expect rows(run) == [["1", "bolt", "465"], ["2", "acme", "460"]]
+    expect run.stdout.ends_with("Requests: 5 of 500 (3 pages, 2 lookups)\n")
+  })
+}
+
+test "a winner's score isn't looked up if its place is certain"
+    with Peers = Rankings { suppliers: late_leaders() } {
+  Peers.suppliers.push(Supplier { id: "zinc", quality: 2000, punctuality: 1 })
+  with_services(() => {
+    run = best("--top 1")
+    expect rows(run) == [["1", "zinc", "1000", "to", "1099"]] and Peers.requests == 2
+  })
+}
+
+test "a ranking with no weight isn't read if the other settles the list"
+    with Peers = Rankings { suppliers: six() } {
+  with_services(() => {
+    run = best("--top 1 --punctuality-weight 0")
+    expect places_in(run) == ["1 acme"] and Peers.requests == 1
+  })
 }
 
 type Few = Int where 1 <= it <= 4

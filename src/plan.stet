@@ -1,12 +1,115 @@
 // Chooses the next request. A poor choice can waste requests, but can't change the list.
 import ./knowledge { Knowledge, Side }
+import ./reading { Id }
+import ./standings { Candidate, Places, Standings }
+import ./trend { Trend }
 
-pub data Question { side: Side }
+// `lookup` names the supplier to look up, or is none to ask for the next page.
+pub data Question { side: Side, lookup: Id? = none }
+
+// A contender that has a score missing from one ranking.
+data Doubt {
+  id: Id,
+  side: Side,
+  high: F64,
+  spread: F64,        // Its real score is taken to be anywhere from `high - spread` to `high`.
+  is_blocking: Bool,  // Its bounds overlap another contender's.
+}
 
 // The list must still be open.
-pub fn next_question(known: Knowledge) -> Question {
+pub fn next_question(known: Knowledge, now: Standings, places: Places) -> Question {
+  if Side.all.first_where(side => known.needs_first_page(side)) is some(side) {
+    return Question { side }
+  }
+
+  doubts = doubts_among(now.contenders, known)
+  cutoff = likely_cutoff(now, doubts, places)
+  blocking = doubts.filter(doubt => doubt.is_blocking)
+
+  // Only pages can rule out a supplier that hasn't been seen. They come first, since they may bring
+  // the missing scores for nothing.
+  if now.unseen_high is some(high) and F64(high) >= cutoff { return steepest_page(known) }
+  leader = blocking.max_by(doubt => doubt.high) else return steepest_page(known)
+
+  margins = blocking
+    .filter(doubt => doubt.side == leader.side and doubt.high >= min(cutoff, leader.high))
+    .map(doubt => doubt.high - cutoff)
+  if is_paging_cheaper(margins, trend_of(known, leader.side)) {
+    return Question { side: leader.side }
+  }
+
+  Question { side: leader.side, lookup: leader.id }
+}
+
+fn trend_of(known: Knowledge, side: Side) -> Trend {
+  trend.of(known.reading(side), known.weights.of(side))
+}
+
+fn steepest_page(known: Knowledge) -> Question {
   unfinished = Side.all.filter(side => not known.reading(side).is_complete())
-  side = unfinished.min_by(each => known.reading(each).depth())
+  side = unfinished.max_by(each => trend_of(known, each).fall_per_page)
     else panic("two complete readings settle the list")
   Question { side }
+}
+
+fn doubts_among(contenders: [Candidate], known: Knowledge) -> List<Doubt> {
+  spreads = Side.all.map(side => {
+    widest = F64(known.reading(side).ceiling()) * F64(known.weights.of(side))
+    min(trend_of(known, side).fall_to_end(), widest)
+  })
+
+  var doubts = List<Doubt>(), highest_below: standings.Total? = none
+  for at, each in reverse contenders {
+    if not each.is_exact() {
+      side: Side = if known.quality.known_score(each.id) is none { :quality } else { :punctuality }
+      is_blocking = (at > 0 and contenders[at - 1].low <= each.high)
+        or (highest_below is some(high) and high >= each.low)
+      doubts.push(Doubt {
+        id: each.id,
+        side,
+        high: F64(each.high),
+        spread: spreads[Int(side)],
+        is_blocking,
+      })
+    }
+
+    highest_below = max(highest_below else each.high, each.high)
+  }
+
+  doubts
+}
+
+// Guesses the score that the last place will turn out to need. The certain cutoff takes every
+// missing score to be 0, and so makes far more suppliers look worth a lookup than really are.
+fn likely_cutoff(now: Standings, doubts: [Doubt], places: Places) -> F64 {
+  exact = now.contenders.filter(each => each.is_exact()).map(each => F64(each.low))
+  var low = F64(now.cutoff)
+  var high = F64(now.contenders.max_by(each => each.high)?.high else now.cutoff)
+  for _ in 0..24 {
+    middle = (low + high) / 2.0
+    expected =
+      F64(exact.count(score => score >= middle)) + doubts.sum(doubt => doubt.chance_of(middle))
+    if expected >= F64(places) { low = middle } else { high = middle }
+  }
+
+  low
+}
+
+// Returns the chance that the real score is at least this.
+fn Doubt.chance_of(self, score: F64) -> F64 { ((@high - score) / @spread).clamp(0.0, 1.0) }
+
+// `margins` has, for each contender that would need a lookup, how far its upper bound is above the
+// cutoff. Pages spare it that lookup if they show it, or bring its bound below the cutoff. Returns
+// true if some number of pages should spare at least as many requests as they cost.
+fn is_paging_cheaper(margins: [F64], trend: Trend) -> Bool {
+  ascending = margins.sorted_by(margin => margin)
+  for count in 1..=margins.size {
+    pages = F64(count)
+    if pages >= trend.pages_left { return true }
+    ruled_out = ascending.partition_point(margin => margin < trend.fall_after(pages))
+    lookups = F64(margins.size - ruled_out) * (1.0 - pages / trend.pages_left)
+    if pages + lookups <= F64(margins.size) { return true }
+  }
+
+  false
 }

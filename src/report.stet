@@ -12,7 +12,9 @@ pub fn text(outcome: Outcome, goal: Goal) -> Text {
   }
 
   editions = Side.all.map(side => "{side.name} {edition_of(outcome.known, side)}").join(", ")
-  "{list}\nEditions: {editions}\nRequests: {outcome.spent.total()} of {goal.allowance}\n"
+  spent = outcome.spent
+  kinds = "{spent.pages.with_noun("page", "pages")}, {spent.lookups.with_noun("lookup", "lookups")}"
+  "{list}\nEditions: {editions}\nRequests: {spent.total()} of {goal.allowance} ({kinds})\n"
 }
 
 fn final_list(winners: [Winner], goal: Goal) -> Text {

@@ -10,14 +10,14 @@ pub data Services { quality: Service, punctuality: Service }
 pub data Goal { weights: Weights, places: Places, allowance: Size }
 
 // The requests that were made, including those that failed.
-pub data Spent { pages: Size = 0 }
+pub data Spent { pages: Size = 0, lookups: Size = 0 }
 
 pub data Failure { side: Side, trouble: Trouble }
 
 // `failure` is set if the last request failed.
 pub data Outcome { verdict: Verdict, known: Knowledge, spent: Spent, failure: Failure? }
 
-pub fn Spent.total(self) -> Int { @pages }
+pub fn Spent.total(self) -> Int { @pages + @lookups }
 
 pub fn run(services: Services, goal: Goal) -> Outcome {
   // No request goes beyond the allowance, and each one is counted.
@@ -35,12 +35,13 @@ pub fn run(services: Services, goal: Goal) -> Outcome {
   var known = Knowledge.new(goal.weights), spent = Spent {}, failure: Failure? = none
   loop {
     verdict = known.verdict(goal.places)
-    if verdict is :final(_) or spent.total() == goal.allowance or failure is not none {
+    :open(now) = verdict else return Outcome { verdict, known, spent, failure }
+    if spent.total() == goal.allowance or failure is not none {
       return Outcome { verdict, known, spent, failure }
     }
 
-    question = plan.next_question(known)
-    spent.pages += 1
+    question = plan.next_question(known, now, goal.places)
+    if question.lookup is none { spent.pages += 1 } else { spent.lookups += 1 }
     services.ask(question, edit known) catch trouble {
       failure = Failure { side: question.side, trouble }
     }
@@ -55,7 +56,14 @@ fn Services.ask(self, question: Question, edit known: Knowledge) {
   }
 
   edit read = known.reading(question.side)
-  read.add_page(source.page(read.depth(), read.edition)) catch reading.Contradiction(found) {
+  {
+    if question.lookup is some(id) {
+      edition = read.edition else panic("a ranking's first page comes before its lookups")
+      read.add_lookup(source.lookup(id, edition))
+    } else {
+      read.add_page(source.page(read.depth(), read.edition))
+    }
+  } catch reading.Contradiction(found) {
     fail Trouble { message: found.message }
   }
 }
