@@ -11,27 +11,51 @@ with scenarios
 
 // ## The fake services
 
-shared type Rankings { suppliers: List<Supplier> = [], page_size: Size = 2, requests: Size = 0 }
+// A new edition of one ranking, which comes out once this many requests have been made in all.
+data Revision { peer: Text, after: Size, suppliers: List<Supplier> }
+
+// Each ranking starts at edition e0, which has `suppliers`. The revisions are e1, e2 and so on.
+shared type Rankings {
+  suppliers: List<Supplier> = [],
+  revisions: List<Revision> = [],
+  keeps_old_editions: Bool = false,
+  page_size: Size = 2,
+  requests: Size = 0,
+}
 
 Rankings is Peers {
   fn respond(edit self, request: PeerRequest) -> FakeResponse {
+    latest =
+      @revisions.find_last_where(each => each.peer == request.peer and each.after <= @requests)
+    var edition = if latest is some(at) { "e{at + 1}" } else { "e0" }
+    if @keeps_old_editions and request.query.get("edition") is some(asked) { edition = asked }
     @requests += 1
+
     is_quality = request.peer == "quality"
-    entries =
-      model.ranking(@suppliers, each => if is_quality { each.quality } else { each.punctuality })
+    entries = model.ranking(suppliers_in(edition, @suppliers, @revisions), each => if is_quality {
+      each.quality
+    } else {
+      each.punctuality
+    })
+
     match request.route {
       ["GET", "ranking"] => {
         offset = request.query["offset"].to_int() else panic("the offset is a number")
-        FakeResponse { body: json.encode(model.page(entries, "e0", offset, @page_size)) }
+        FakeResponse { body: json.encode(model.page(entries, edition, offset, @page_size)) }
       }
       ["GET", "score"] => {
         id = request.query["id"]
         score = entries.first_where(entry => entry.id == id)?.score else 0
-        FakeResponse { body: json.encode(Lookup { edition: "e0", id, score }) }
+        FakeResponse { body: json.encode(Lookup { edition, id, score }) }
       }
       else => FakeResponse { status: 404 }
     }
   }
+}
+
+fn suppliers_in(edition: Str, first: [Supplier], revisions: [Revision]) -> List<Supplier> {
+  number = edition[1..].to_int() else panic("that isn't one of the fake's editions")
+  if number == 0 { first } else { revisions[number - 1].suppliers }
 }
 
 // ## Running the command
@@ -174,6 +198,100 @@ test "a final list matches the model, and one request fewer leaves every winner 
     expect short.exit_code == 1 and Peers.requests == requests + requests - 1
     shown = rows(short).map(row => row[0])
     expect shown.has("(anyone") or rows(run).all(row => shown.has(row[1]))
+  })
+}
+
+// Acme has dropped to the bottom on quality, and its old score must not count.
+fn acme_slips(after: Size) -> Revision {
+  suppliers =
+    six().map(each => if each.id == "acme" { Supplier { ..each, quality: 1 } } else { each })
+  Revision { peer: "quality", after, suppliers }
+}
+
+test "a new edition is read from its top"
+    with Peers = Rankings { suppliers: six(), revisions: [acme_slips(2)] } {
+  with_services(() => {
+    run = best("--top 2")
+    expect places_in(run) == ["1 bolt", "1 cogs"]
+    expect run.stdout.contains("Editions: quality e1, punctuality e0")
+  })
+}
+
+test "a service that keeps old editions is asked to stay with the first"
+    with Peers = Rankings {
+      suppliers: six(),
+      revisions: [acme_slips(2)],
+      keeps_old_editions: true,
+    } {
+  with_services(() => {
+    run = best("--top 2")
+    expect places_in(run) == ["1 acme", "2 bolt", "2 cogs"] and Peers.requests == 4
+    expect run.stdout.contains("Editions: quality e0, punctuality e0")
+  })
+}
+
+test "a lookup from a new edition isn't added to the old one's pages"
+    with Peers = Rankings { suppliers: late_leaders() } {
+  // Both leaders are now far more punctual than the top of the old edition.
+  suppliers = late_leaders().map(each => match each.id[..] {
+    "acme" => Supplier { ..each, punctuality: 500 }
+    "bolt" => Supplier { ..each, punctuality: 400 }
+    else => each
+  })
+
+  Peers.revisions.push(Revision { peer: "punctuality", after: 4, suppliers })
+  with_services(() => {
+    run = best("--top 2")
+    expect rows(run) == [["1", "acme", "700"], ["2", "bolt", "645"]]
+    expect run.stdout.contains("punctuality e1") and run.stdout.contains("2 lookups")
+  })
+}
+
+test "a ranking that never holds still ends with the allowance"
+    with Peers = Rankings { suppliers: six() } {
+  Peers.revisions = List.filled_by(20, after => acme_slips(after))
+  with_services(() => {
+    expect best("--allowance 20").exit_code == 1 and Peers.requests == 20
+  })
+}
+
+type Early = Int where 0 <= it <= 9
+
+test "whenever editions change, a final list is that of the two editions that it names" (
+  drawn: List<Drawn>,
+  changes: List<(Bool, Early, List<Drawn>)>,
+  keeps_old_editions: Bool,
+  places: Few,
+)
+    with Peers = Rankings {
+      suppliers: model.suppliers_of(drawn.first_items(12)),
+      keeps_old_editions,
+    } {
+  for (is_quality, after, revised) in changes.first_items(4) {
+    peer = if is_quality { "quality" } else { "punctuality" }
+    Peers.revisions.push(Revision {
+      peer,
+      after,
+      suppliers: model.suppliers_of(revised.first_items(12)),
+    })
+  }
+
+  with_services(() => {
+    run = best("--top {places}")
+    expect run.exit_code == 0
+
+    named = run.stdout.lines().first_where(line => line.starts_with("Editions:"))
+      else panic("no editions")
+    words = named.replace(",", "").words().map(word => Text(word))
+    quality = suppliers_in(words[2], Peers.suppliers, Peers.revisions)
+    punctuality = suppliers_in(words[4], Peers.suppliers, Peers.revisions)
+    both = List.filled_by(12, at => Supplier {
+      id: "s{at}",
+      quality: quality.get(at)?.quality,
+      punctuality: punctuality.get(at)?.punctuality,
+    })
+
+    expect places_in(run) == model_places(both, (1, 1), places)
   })
 }
 
