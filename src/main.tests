@@ -1,8 +1,8 @@
 // These tests run the real main against two fake services, on a simulated network and clock.
 import json
 import server/scenarios {
-  Behavior, CommandResult, FakeResponse, PeerRequest, Peers, peer_address, run_command, set_peer,
-  set_peer_behavior,
+  Behavior, CommandResult, FakeResponse, PeerRequest, Peers, checkpoint, peer_address, run_command,
+  set_peer, set_peer_behavior,
 }
 import ./model { Drawn, Small, Supplier }
 import ./reading { Lookup }
@@ -21,6 +21,7 @@ shared type Rankings {
   keeps_old_editions: Bool = false,
   page_size: Size = 2,
   requests: Size = 0,
+  dropped: Set<Int> = Set(),  // These requests, counted from 0, get no answer.
 }
 
 Rankings is Peers {
@@ -30,6 +31,7 @@ Rankings is Peers {
     var edition = if latest is some(at) { "e{at + 1}" } else { "e0" }
     if @keeps_old_editions and request.query.get("edition") is some(asked) { edition = asked }
     @requests += 1
+    if @dropped.has(@requests - 1) { return FakeResponse { status: 0 } }
 
     is_quality = request.peer == "quality"
     entries = model.ranking(suppliers_in(edition, @suppliers, @revisions), each => if is_quality {
@@ -303,6 +305,80 @@ test "a service that fails leaves the list open" with Peers = Rankings { supplie
     expect run.stderr == "best-ten: the punctuality service: it answered with status 404\n"
     expect run.stdout.starts_with("Not final: the punctuality service failed.")
     expect run.stdout.contains("acme") and run.stdout.contains("Requests: 2 of 500")
+  })
+}
+
+test "a failure that may pass is tried three times, and each try is counted"
+    with Peers = Rankings { suppliers: six() } {
+  with_services(() => {
+    set_peer("punctuality", each(:status(503), :status(429), :stall, :drop, :down))
+    run = best("")
+    expect run.exit_code == 3 and run.stdout.contains("Requests: 4 of 500")
+  })
+}
+
+test "retries stay within the allowance" with Peers = Rankings { suppliers: six() } {
+  with_services(() => {
+    set_peer("quality", :status(503))
+    since = checkpoint()
+    expect best("--allowance 2").exit_code == 3
+    expect since.outgoing_calls("GET /ranking").size == 2
+  })
+}
+
+test "a service's Retry-After is obeyed, or ends the search if it's over a minute"
+    with Peers = Rankings {} {
+  with_services(() => {
+    set_peer_behavior("quality", Behavior {
+      response: :status(429),
+      headers: [("retry-after", "60")],
+    })
+
+    start = Clock.now()
+    expect best("").stdout.contains("Requests: 3 of 500") and 2m <= Clock.now() - start < 3m
+
+    set_peer_behavior("quality", Behavior {
+      response: :status(429),
+      headers: [("retry-after", "61")],
+    })
+
+    expect best("").stdout.contains("Requests: 1 of 500")
+  })
+}
+
+test "slow answers are waited for, up to the timeout" with Peers = Rankings { suppliers: six() } {
+  with_services(() => {
+    set_peer("quality", :slow(20s))
+    expect best("--top 2").exit_code == 0
+    expect best("--top 2 --timeout 10s").exit_code == 3
+  })
+}
+
+test "one lost answer costs one more request, and doesn't stop the search"
+    with Peers = Rankings { suppliers: late_leaders() } {
+  Peers.dropped = Set.of([each(0..5)])
+  with_services(() => {
+    run = best("--top 2")
+    expect places_in(run) == ["1 bolt", "2 acme"]
+    expect run.stdout.contains("Requests: 6 of 500") and Peers.requests == 6
+  })
+}
+
+test "failures that aren't in a row don't add up"
+    with Peers = Rankings { suppliers: late_leaders() } {
+  Peers.dropped = Set.of([0, 1, 3, 4, 6, 7])
+  with_services(() => {
+    expect best("--top 2").exit_code == 0 and Peers.requests == 11
+  })
+}
+
+test "whatever fails, a final list is right and the allowance is kept"
+    with Peers = Rankings { suppliers: late_leaders() } {
+  with_services(() => {
+    run = simulate(() => best("--top 2 --allowance 7"))
+    expect Peers.requests <= 7
+    expect (run.exit_code == 0) == run.stdout.starts_with("Final")
+    if run.exit_code == 0 { expect places_in(run) == ["1 bolt", "2 acme"] }
   })
 }
 

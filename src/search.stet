@@ -1,10 +1,14 @@
 // Asks the services until the list is settled, the allowance is spent or one of them fails.
+import tasks
 import web
 import ./knowledge { Knowledge, Side, Verdict, Weights }
 import ./plan { Question }
 import ./reading
 import ./service { Service, Trouble }
 import ./standings { Places }
+
+const max_tries = 3
+const longest_wait: Duration = 1m
 
 pub data Services { quality: Service, punctuality: Service }
 pub data Goal { weights: Weights, places: Places, allowance: Size }
@@ -14,7 +18,7 @@ pub data Spent { pages: Size = 0, lookups: Size = 0 }
 
 pub data Failure { side: Side, trouble: Trouble }
 
-// `failure` is set if the last request failed.
+// `failure` is set if the search gave up on a service.
 pub data Outcome { verdict: Verdict, known: Knowledge, spent: Spent, failure: Failure? }
 
 pub fn Spent.total(self) -> Int { @pages + @lookups }
@@ -33,7 +37,11 @@ pub fn run(services: Services, goal: Goal) -> Outcome {
     or result.failure is not none
 
   var known = Knowledge.new(goal.weights), spent = Spent {}, failure: Failure? = none
+  var failed_tries = 0
   loop {
+    invariant web.Http.send.calls.size <= spent.total() <= goal.allowance
+    invariant web.Client.send.calls.size == spent.total()
+
     verdict = known.verdict(goal.places)
     :open(now) = verdict else return Outcome { verdict, known, spent, failure }
     if spent.total() == goal.allowance or failure is not none {
@@ -43,13 +51,30 @@ pub fn run(services: Services, goal: Goal) -> Outcome {
     question = plan.next_question(known, now, goal.places)
     if question.lookup is none { spent.pages += 1 } else { spent.lookups += 1 }
     services.ask(question, edit known) catch trouble {
+      // Nothing was learned, so the plan will choose the same question again.
+      failed_tries += 1
+      if spent.total() < goal.allowance and retry_delay(trouble, failed_tries) is some(delay) {
+        if tasks.sleep(delay) is :woke { continue }
+      }
+
       failure = Failure { side: question.side, trouble }
     }
+
+    failed_tries = 0
   }
+}
+
+// Returns how long to wait before trying again, or none to give up.
+fn retry_delay(trouble: Trouble, failed_tries: Int) -> Duration? {
+  asked = try trouble.retry_after
+  if failed_tries >= max_tries or asked > longest_wait { return none }
+  max(asked, 1s * failed_tries)
 }
 
 // Makes one request, and adds its answer to what's known.
 fn Services.ask(self, question: Question, edit known: Knowledge) {
+  claim web.Client.send.calls.size == 1 and web.Http.send.calls.size <= 1
+
   source = match question.side {
     :quality => @quality
     :punctuality => @punctuality

@@ -6,7 +6,10 @@ import ./reading { Id, Lookup, Page }
 pub type Service { api: web.Client }
 
 // Why a request brought no answer that can be used.
-pub data Trouble { message: Text }
+pub data Trouble {
+  message: Text,
+  retry_after: Duration? = none,  // The least time to wait, or none if trying again won't help.
+}
 
 pub fn at(url: Url, timeout: Duration) -> Service {
   Service { api: web.Client { site: web.site(url), timeout } }
@@ -33,12 +36,28 @@ fn Service.get<T: Json + Owned>(self, path: Url) -> T {
   // Without `:once`, the client would resend a request whose connection closed, and that one
   // wouldn't be counted against the allowance.
   sent = @api.send(path, web.Request { effect: :once })
-  :response(response) = sent else fail Trouble { message: sent.describe() }
+  :response(response) = sent else fail Trouble {
+    message: sent.describe(),
+    retry_after: if may_pass(sent) { 0s } else { none },
+  }
+
   if response.status != 200 {
-    fail Trouble { message: "it answered with status {response.status}" }
+    message = "it answered with status {response.status}"
+    if response.status is not (408 | 429 | 500..=599) { fail Trouble { message } }
+    fail Trouble { message, retry_after: response.retry_after(Clock.now()) else 0s }
   }
 
   json.decode<T>(response.body) catch e {
-    fail Trouble { message: "its answer can't be read: {e}" }
+    // A body that had no length may just have been cut off.
+    retry_after: Duration? = if response.maybe_truncated { 0s } else { none }
+    fail Trouble { message: "its answer can't be read: {e}", retry_after }
+  }
+}
+
+fn may_pass(sent: web.SendResult) -> Bool {
+  match sent {
+    :not_sent(reason) => not reason.is_lasting()
+    :lost(_) | :timed_out | :truncated(_, _) => true
+    :response(_) | :too_large(_, _) | :invalid(_) | :canceled(_) => false
   }
 }
