@@ -1,0 +1,82 @@
+#!/usr/bin/env python3
+# Runs the built program, $PROGRAM, against the demo's services over real sockets, and compares its
+# lists with those from reading both rankings in full.
+import os
+import pathlib
+import subprocess
+import sys
+from fractions import Fraction
+
+sys.dont_write_bytecode = True
+sys.path.insert(0, str(pathlib.Path(__file__).resolve().parent.parent / "demo"))
+import services
+
+
+class Counting(services.Handler):
+    requests = 0
+    hangs_up_every = None
+
+    def do_GET(self):
+        Counting.requests += 1
+        if Counting.hangs_up_every and Counting.requests % Counting.hangs_up_every == 0:
+            self.close_connection = True
+        else:
+            super().do_GET()
+
+
+server = services.start(int(os.environ["PORT"]), {}, Counting)
+
+
+def full_read(weights):
+    totals = {}
+    for name, weight in zip(["quality", "punctuality"], weights):
+        for supplier, score in server.rankings[name].scores.items():
+            totals[supplier] = totals.get(supplier, 0) + Fraction(weight) * Fraction(str(score))
+
+    top = sorted(totals.values(), reverse=True)[:10]
+    return sorted((top.index(total) + 1, supplier, total) for supplier, total in totals.items() if total >= top[-1])
+
+
+def run(weights, allowance):
+    Counting.requests = 0
+    url = f"http://127.0.0.1:{server.server_port}"
+    options = f"--quality {url}/quality --punctuality {url}/punctuality --allowance {allowance}"
+    options += f" --quality-weight {weights[0]} --punctuality-weight {weights[1]}"
+    command = [os.environ["PROGRAM"], *options.split()]
+    done = subprocess.run(command, capture_output=True, text=True, timeout=240)
+    assert f"Requests: {Counting.requests} of {allowance} " in done.stdout, (Counting.requests, done)
+    return done.returncode, [line.split() for line in done.stdout.split("\n\n")[1].splitlines()[1:]]
+
+
+def expect_final(weights, allowance):
+    code, rows = run(weights, allowance)
+    expected = full_read(weights)
+    assert code == 0, f"{weights}: exit code {code}"
+    assert [(int(row[0]), row[1]) for row in rows] == [winner[:2] for winner in expected], rows
+    for row, (_, _, total) in zip(rows, expected):
+        assert Fraction(row[2]) <= total <= Fraction(row[-1]), (row, total)
+
+
+# Reading these in full takes 200 requests, and a quarter of that has to be enough.
+server.rankings = services.sample_rankings()
+for weights in [("0.5", "0.5"), ("0.7", "0.3"), ("0.01", "0.99"), ("1", "0")]:
+    expect_final(weights, 50)
+
+# Part of the way through, every winner is still among the contenders.
+code, rows = run(("0.5", "0.5"), 26)
+assert code == 1 and Counting.requests == 26
+assert {winner[1] for winner in full_read(("0.5", "0.5"))} <= {row[0] for row in rows}
+
+# The HTTP client mustn't resend, uncounted, a request whose kept connection was closed.
+Counting.hangs_up_every = 7
+expect_final(("0.9", "0.1"), 50)
+Counting.hangs_up_every = None
+
+# The worst case: the rankings are opposite, so everyone ties and nothing can be left unread.
+quality = {f"supplier-{n}": n for n in range(50_000)}
+punctuality = {supplier: 1_000_000 - score for supplier, score in quality.items()}
+server.rankings = {
+    "quality": services.Ranking(quality, "a", page_size=500),
+    "punctuality": services.Ranking(punctuality, "b", page_size=500),
+}
+expect_final(("1000", "1000"), 500)
