@@ -85,6 +85,8 @@ pub fn Knowledge.verdict(self, places: Places) -> Verdict {
     if @is_true_of(full) { result.is_right_for(full, @weights, places) }
   }
 
+  claim if result is :open(now) { not now.are_settled() }
+
   field = @field()
   now = field.standings(places)
   spec judged = now

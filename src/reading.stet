@@ -170,3 +170,8 @@ pub spec fn Reading.is_true_of(self, ranking: [Entry]) -> Bool {
     })
     and (every id, score in @looked_up { score == score_in(ranking, id) })
 }
+
+// So an emptied reading can go on with whichever edition comes next.
+pub proof fn unread_is_true_of_any(read: Reading, ranking: [Entry]) {
+  claim if read.is_unread() and is_ranking(ranking) { read.is_true_of(ranking) }
+}

@@ -15,10 +15,11 @@ test "a page is asked for by offset, and by edition once that's known" {
 }
 
 test "any id can be looked up" {
-  body = `{"edition": "mon", "id": "../A&B", "score": 1e1}`
+  (id, encoded) = each(("../A&B", "..%2FA%26B"), ("..", ".."), ("é+\n", "%C3%A9%2B%0A"))
+  body = `{"edition": "mon", "score": 1e1, "id": ` + json.quote(id) + "}"
   var http = web.FakeHttp { replies: [web.reply(200, body)] }
-  with Http = edit http { expect example().lookup("../A&B", "mon").score == 10 }
-  expect http.sent[0].url == "https://ranks.example/quality/score?id=..%2FA%26B&edition=mon"
+  with Http = edit http { expect example().lookup(id, "mon").score == 10 }
+  expect http.sent[0].url == "https://ranks.example/quality/score?id={encoded}&edition=mon"
 }
 
 fn is_refused(status: u16, body: Str) -> Bool {
