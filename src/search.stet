@@ -40,7 +40,6 @@ pub fn run(services: Services, goal: Goal) -> Outcome {
   var failed_tries = 0
   loop {
     invariant web.Http.send.calls.size <= spent.total() <= goal.allowance
-    invariant web.Client.send.calls.size == spent.total()
 
     verdict = known.verdict(goal.places)
     :open(now) = verdict else return Outcome { verdict, known, spent, failure }

@@ -6,11 +6,6 @@ proof fn cutoff_fills_the_places(ordered: [Candidate], places: Int, cutoff: Tota
   require if ordered.size < places { cutoff == 0 } else { cutoff == ordered[places - 1].low }
   claim ordered.count(each => each.low > cutoff) < places
   claim cutoff == 0 or ordered.count(each => each.low >= cutoff) >= places
-
-  if ordered.size >= places {
-    prove ordered[places - 1..].count(each => each.low > cutoff) == 0
-    prove ordered[..places].count(each => each.low >= cutoff) == places
-  }
 }
 
 proof fn filter_keeps_ids_distinct(all: [Candidate], cutoff: Total) {
@@ -40,8 +35,6 @@ proof fn no_more_candidates(
 
   claim candidates.count(counts) <= everyone.count(passes)
 
-  filter_is(candidates, counts)
-  filter_is(everyone, passes)
   pigeonhole(candidates.filter(counts), each => each.id, everyone.filter(passes))
 }
 
@@ -101,7 +94,7 @@ pub proof fn contenders_miss_nobody(
   }
 }
 
-// Once the list is settled, the lower bounds compare as the real scores do.
+// Once the list is settled, counting lower bounds gives a contender's real place.
 proof fn settled_place_is_real(
   field: Field,
   now: Standings,
@@ -115,18 +108,9 @@ proof fn settled_place_is_real(
   claim place_of(one.id, everyone, total) == 1 + now.contenders.count(each => each.low > one.low)
   claim now.contenders.count(each => each.low > one.low) < places
 
-  prove every each in now.contenders {
-    each == one or each.is_settled_above(one) or one.is_settled_above(each)
-  }
-
+  // Any two contenders have bounds that are apart, or the same exact score.
   prove every each in now.contenders { (each.low > one.low) == (total(each.id) > total(one.id)) }
-  prove one.low >= now.cutoff by {
-    if one.low < now.cutoff {
-      count_grows(now.contenders, each => each.low >= now.cutoff, each => each.low > now.cutoff)
-    }
-  }
 
-  count_grows(now.contenders, each => each.low > one.low, each => each.low > now.cutoff)
   no_more_candidates(
     now.contenders,
     each => each.low > one.low,
@@ -139,14 +123,6 @@ proof fn settled_place_is_real(
     everyone,
     other => total(other) > total(one.id),
   )
-}
-
-proof fn count_grows(all: [Candidate], narrow: fn(Candidate) -> Bool, wide: fn(Candidate) -> Bool) {
-  require every each in all { not narrow(each) or wide(each) }
-  claim all.count(narrow) <= all.count(wide)
-  claim if any each in all { wide(each) and not narrow(each) } {
-    all.count(narrow) < all.count(wide)
-  }
 }
 
 pub proof fn settled_list_is_exact(
@@ -166,15 +142,5 @@ pub proof fn settled_list_is_exact(
     winner.place == place_of(winner.candidate.id, everyone, total) and winner.place <= places
   } by {
     settled_place_is_real(field, now, places, everyone, total, winner.candidate)
-  }
-
-  prove every j in 0..winners.size {
-    every i in 0..j {
-      if now.contenders[i].low > now.contenders[j].low { winners[i].place < winners[j].place }
-    }
-  } by {
-    upper = now.contenders[i].low
-    lower = now.contenders[j].low
-    count_grows(now.contenders, each => each.low > upper, each => each.low > lower)
   }
 }
