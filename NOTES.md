@@ -14,3 +14,13 @@
 4. No more requests are made than I allowed, and the count that I'm shown is the number that were made.
 5. If the list isn't final, I'm told so, and nobody who could still win is left out without a warning.
 6. A supplier's real combined score is always within the bounds that I'm shown.
+
+## Other rules that a user would notice
+- Requests are made one at a time, since the answer to one may settle the list.
+- A try that fails counts as a request, even if it couldn't connect.
+- A timeout, a broken connection or a status of 408, 429 or 5xx is tried up to three times in a row, after 1 s and then 2 s. A longer Retry-After is obeyed up to a minute, and one above that ends the search. Any other failure ends it at once.
+- If the last allowed request fails, the exit code is that of a failed service.
+- A service that contradicts itself within an edition ends the search, and none of its scores count toward the contenders.
+- A ranking whose weight is 0 is only read if suppliers that score 0 could be on the list.
+- Tied suppliers are listed by the bytes of their ids. Contenders are listed by their lower bounds.
+- Until a ranking's first page has been read, contenders are shown with no upper bound.
