@@ -34,6 +34,9 @@ pub type Reading {
   pub readonly paged: Map<Id, Score> = Map(),
   looked_up: Map<Id, Score> = Map(),
 }
+  // No score is held without the name of an edition.
+  claim @edition is not none
+    or (@top_scores.size == 0 and @paged.size == 0 and @looked_up.size == 0)
 
 pub fn Reading.new() -> Reading {
   claim result.is_unread()
@@ -66,6 +69,12 @@ pub fn Reading.range(self, id: Id) -> (Score, Score) {
 pub fn Reading.add_page(edit self, page: Page) {
   claim if old @edition is some(edition) and edition != page.edition { @is_unread() }
   claim if fails { @is_unread() }
+
+  // Any other page is kept, under the name of its edition.
+  claim if succeeds and (old @edition is none or old @edition == page.edition) {
+    @edition == page.edition and @depth() == old @depth() + page.entries.size
+  }
+
   claim every ranking: List<Entry> {
     if (old self).is_true_of(ranking) and page.is_from(ranking, old @depth()) {
       succeeds and @is_true_of(ranking)
@@ -79,6 +88,10 @@ pub fn Reading.add_page(edit self, page: Page) {
 }
 
 fn Reading.append(edit self, page: Page) {
+  claim if succeeds {
+    @edition == page.edition and @depth() == old @depth() + page.entries.size
+  }
+
   claim every ranking: List<Entry> {
     if (old self).is_true_of(ranking) and page.is_from(ranking, old @depth()) {
       succeeds and @is_true_of(ranking)
@@ -110,6 +123,12 @@ fn Reading.append(edit self, page: Page) {
 pub fn Reading.add_lookup(edit self, lookup: Lookup) {
   claim if old @edition != lookup.edition { @is_unread() }
   claim if fails { @is_unread() }
+
+  // Any other score is kept, under the name of its edition.
+  claim if succeeds and old @edition == lookup.edition {
+    @edition == lookup.edition and @known_score(lookup.id) == lookup.score
+  }
+
   claim every ranking: List<Entry> {
     if (old self).is_true_of(ranking) and lookup.score == score_in(ranking, lookup.id) {
       succeeds and @is_true_of(ranking)
