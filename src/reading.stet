@@ -167,6 +167,8 @@ pub spec fn score_in(ranking: [Entry], id: Id) -> Score {
 
 // True if this page is an honest answer to a request for the entries from `offset` on.
 pub spec fn Page.is_from(self, ranking: [Entry], offset: Int) -> Bool {
+  // A request that was meant for an older edition may be past the end of this one.
+  if offset > ranking.size { return true }
   @offset == offset
     and @total == ranking.size
     and (@entries.size > 0 or offset == ranking.size)

@@ -1,3 +1,5 @@
+import ./model { Drawn }
+
 fn page_of(offset: Size, entries: [(Str, Score)], edition: Str = "mon", total: Size = 4) -> Page {
   Page { edition, total, offset, entries: entries.map(((id, score)) => Entry { id, score }) }
 }
@@ -71,4 +73,20 @@ test "a lookup can't be above the pages that left it out" {
   var reading = first_two()
   expect reading.add_lookup(Lookup { edition: "mon", id: "c", score: 8 }) fails :lookup_differs
   expect reading == Reading.new()
+}
+
+type Offset = Int where 0 <= it <= 9
+type PageSize = Int where 1 <= it <= 3
+
+// The claims only speak of honest services. If none met these terms, they would say nothing.
+test "a plain service is honest in the claims' terms, at any offset" (
+  drawn: List<Drawn>,
+  offset: Offset,
+  page_size: PageSize,
+) {
+  ranking = model.ranking(model.suppliers_of(drawn.first_items(8)), each => each.quality)
+  page = model.page(ranking, "mon", offset, page_size)
+  claim is_ranking(ranking) and page.is_from(ranking, offset)
+  claim every entry in ranking { score_in(ranking, entry.id) == entry.score }
+  claim score_in(ranking, "unlisted") == 0
 }

@@ -1,9 +1,9 @@
 // Asks the services until the list is settled, the allowance is spent or one of them fails.
 import tasks
 import web
-import ./knowledge { Knowledge, Side, Verdict, Weights }
+import ./knowledge { Editions, Knowledge, Side, Verdict, Weights }
 import ./plan { Question }
-import ./reading
+import ./reading { Entry }
 import ./service { Service, Trouble }
 import ./standings { Places }
 
@@ -24,6 +24,15 @@ pub data Outcome { verdict: Verdict, known: Knowledge, spent: Spent, failure: Fa
 pub fn Spent.total(self) -> Int { @pages + @lookups }
 
 pub fn run(services: Services, goal: Goal) -> Outcome {
+  // However the search ends, its verdict is right for the buyer's weights and places, and for the
+  // two editions that it names.
+  claim every full: Editions {
+    if services.quality.has_served(result.known.quality.edition, full.quality)
+        and services.punctuality.has_served(result.known.punctuality.edition, full.punctuality) {
+      result.verdict.is_right_for(full, goal.weights, goal.places)
+    }
+  }
+
   // No request goes beyond the allowance, and each one is counted.
   claim web.Http.send.calls.size <= goal.allowance
   claim web.Client.send.calls.size == result.spent.total()
@@ -40,6 +49,18 @@ pub fn run(services: Services, goal: Goal) -> Outcome {
   var failed_tries = 0
   loop {
     invariant web.Http.send.calls.size <= spent.total() <= goal.allowance
+    invariant known.weights == goal.weights
+    invariant every ranking: List<Entry> {
+      if services.quality.has_served(known.quality.edition, ranking) {
+        known.quality.is_true_of(ranking)
+      }
+    }
+
+    invariant every ranking: List<Entry> {
+      if services.punctuality.has_served(known.punctuality.edition, ranking) {
+        known.punctuality.is_true_of(ranking)
+      }
+    }
 
     verdict = known.verdict(goal.places)
     :open(now) = verdict else return Outcome { verdict, known, spent, failure }

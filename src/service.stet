@@ -1,7 +1,7 @@
 // Asks a ranking service for a page or a score. README.md describes its API.
 import json { Json }
 import web
-import ./reading { Id, Lookup, Page }
+import ./reading { Entry, Id, Lookup, Page }
 
 pub type Service { api: web.Client }
 
@@ -60,4 +60,20 @@ fn may_pass(sent: web.SendResult) -> Bool {
     :lost(_) | :timed_out | :truncated(_, _) => true
     :response(_) | :too_large(_, _) | :invalid(_) | :canceled(_) => false
   }
+}
+
+// ## Terms for claims
+
+// True if `ranking` is the whole of this service's `edition`, for all that its answers so far can
+// tell. Nothing is supposed of answers that name another edition, or of requests that failed.
+pub spec fn Service.has_served(self, edition: Id?, ranking: [Entry]) -> Bool {
+  reading.is_ranking(ranking)
+    and (every Service.page(source, offset, _) returned page {
+      if identical(source, self) and page.edition == edition { page.is_from(ranking, offset) }
+    })
+    and every Service.lookup(source, id, _) returned lookup {
+      if identical(source, self) and lookup.edition == edition {
+        lookup.score == reading.score_in(ranking, id)
+      }
+    }
 }
