@@ -40,6 +40,10 @@ pub fn run(services: Services, goal: Goal) -> Outcome {
   // A request is only made while the list is open.
   claim before web.Client.send(_, _, _) { last Knowledge.verdict returned :open(_) }
 
+  // That's judged on all that has been read by then, and not on an earlier verdict.
+  claim before Services.ask(_, _, known) { known.verdict(goal.places) is :open(_) }
+  claim never uses network except [Services.ask]
+
   // It doesn't stop short without a reason.
   claim result.verdict is :final(_)
     or result.spent.total() == goal.allowance
