@@ -21,7 +21,9 @@ shared type Rankings {
   keeps_old_editions: Bool = false,
   page_size: Size = 2,
   requests: Size = 0,
-  dropped: Set<Int> = Set(),  // These requests, counted from 0, get no answer.
+  dropped: Set<Int> = Set(),                // These requests, counted from 0, get no answer.
+  refused: Map<Int, FakeResponse> = Map(),  // And these get an error.
+  arrivals: List<Moment> = [],
 }
 
 Rankings is Peers {
@@ -31,6 +33,8 @@ Rankings is Peers {
     var edition = if latest is some(at) { "e{at + 1}" } else { "e0" }
     if @keeps_old_editions and request.query.get("edition") is some(asked) { edition = asked }
     @requests += 1
+    @arrivals.push(request.at)
+    if @refused.get(@requests - 1) is some(refusal) { return refusal }
     if @dropped.has(@requests - 1) { return FakeResponse { status: 0 } }
 
     is_quality = request.peer == "quality"
@@ -314,6 +318,55 @@ test "a failure that may pass is tried three times, and each try is counted"
     set_peer("punctuality", each(:status(503), :status(429), :stall, :drop, :down))
     run = best("")
     expect run.exit_code == 3 and run.stdout.contains("Requests: 4 of 500")
+  })
+}
+
+// Returns the time from each request to the next, in tenths of a second.
+fn pauses(arrivals: [Moment]) -> List<Int> {
+  List.filled_by(arrivals.size - 1, at => (arrivals[at + 1] - arrivals[at]).ms() / 100)
+}
+
+test "it waits 1 s and then 2 s to try again, and starts afresh after an answer"
+    with Peers = Rankings { suppliers: six() } {
+  status = each(0, 408, 429, 500, 502, 503, 504, 599)
+  for number in [0, 1, 4, 5] { Peers.refused[number] = FakeResponse { status } }
+  with_services(() => {
+    run = best("--top 2")
+    expect places_in(run) == ["1 acme", "2 bolt", "2 cogs"]
+    expect pauses(Peers.arrivals) == [10, 20, 0, 0, 10, 20, 0]
+    expect run.stdout.contains("Requests: 8 of 500")
+  })
+}
+
+test "Retry-After can lengthen a wait, but not shorten it" with Peers = Rankings {} {
+  (seconds, expected) = each((0, [10, 20]), (1, [10, 20]), (2, [20, 20]), (45, [450, 450]))
+  for number in 0..3 {
+    Peers.refused[number] = FakeResponse { status: 503, headers: [("retry-after", "{seconds}")] }
+  }
+
+  with_services(() => {
+    expect best("").exit_code == 3 and pauses(Peers.arrivals) == expected
+  })
+}
+
+test "it doesn't wait after its last try" with Peers = Rankings {} {
+  (allowance, waited) = each((1, 0s), (2, 1s), (3, 3s), (4, 3s))
+  with_services(() => {
+    set_peer("quality", :status(503))
+    start = Clock.now()
+    expect best("--allowance {allowance}").exit_code == 3
+    expect waited <= Clock.now() - start < waited + 500ms
+  })
+}
+
+test "any other failure ends the search at once" with Peers = Rankings { suppliers: six() } {
+  Peers.refused[2] = each(
+    FakeResponse { status: 302 },
+    FakeResponse { status: 400 },
+    FakeResponse { body: "<html>" },
+  )
+  with_services(() => {
+    expect best("--top 2").exit_code == 3 and pauses(Peers.arrivals) == [0, 0]
   })
 }
 

@@ -44,6 +44,13 @@ pub fn run(services: Services, goal: Goal) -> Outcome {
   claim before Services.ask(_, _, known) { known.verdict(goal.places) is :open(_) }
   claim never uses network except [Services.ask]
 
+  // No request follows a failure that won't pass, or one that asks for a wait of over a minute.
+  claim before Services.ask(_, _, _) {
+    every Services.ask(_, _, _) failed trouble {
+      trouble.retry_after is some(least) and least <= 60s
+    }
+  }
+
   // It doesn't stop short without a reason.
   claim result.verdict is :final(_)
     or result.spent.total() == goal.allowance
@@ -90,6 +97,13 @@ pub fn run(services: Services, goal: Goal) -> Outcome {
 
 // Returns how long to wait before trying again, or none to give up.
 fn retry_delay(trouble: Trouble, failed_tries: Int) -> Duration? {
+  claim (result is not none)
+    == (failed_tries < 3 and trouble.retry_after is some(least) and least <= 60s)
+  claim if result is some(delay) and trouble.retry_after is some(least) {
+    (failed_tries != 1 or delay == max(least, 1s))
+      and (failed_tries != 2 or delay == max(least, 2s))
+  }
+
   asked = try trouble.retry_after
   if failed_tries >= max_tries or asked > longest_wait { return none }
   max(asked, 1s * failed_tries)

@@ -42,3 +42,44 @@ test is_refused {
   200, `{"edition": "mon", "id": "a", "score": 0.1234567}` => true
   200, `{"edition": "mon", "id": "a", "score": 1`          => true
 }
+
+// Returns what a request for a page, or for a score, fails with when it gets this reply.
+fn trouble_with(reply: web.SendResult, is_lookup: Bool) -> Trouble {
+  with Http = web.FakeHttp { replies: [reply] } {
+    source = example()
+    {
+      if is_lookup { _ = source.lookup("a", "mon") } else { _ = source.page(0, none) }
+    } catch trouble {
+      return trouble
+    }
+  }
+
+  panic("the reply was accepted")
+}
+
+test "of all the statuses, just 408, 429 and 5xx are worth another try" {
+  is_lookup = each(false, true)
+  for status in 201..=599 {
+    trouble = trouble_with(web.reply(u16(status)), is_lookup)
+    expect trouble.message == "it answered with status {status}"
+    expect trouble.retry_after
+      == if status == 408 or status == 429 or status >= 500 { 0s } else { none }
+  }
+}
+
+fn retry_after_for(reply: web.SendResult) -> Duration? { trouble_with(reply, false).retry_after }
+
+test retry_after_for {
+  web.reply(408, "", [("retry-after", "7")])    => 7s
+  web.reply(500, "", [("retry-after", "61")])   => 61s
+  web.reply(503, "", [("retry-after", "soon")]) => 0s
+  web.reply(404, "", [("retry-after", "7")])    => none
+  web.reply(200, "<html>")                      => none
+  :response(web.Response { status: 200, body: copy `{"edition"`.bytes, maybe_truncated: true }) => 0s
+  :timed_out                                    => 0s
+  :lost(:no_response)                           => 0s
+  :truncated(200, :ended_early)                 => 0s
+  :not_sent(:timed_out)                         => 0s
+  :not_sent(:tls_mismatch)                      => none
+  :too_large(200, :body)                        => none
+}
