@@ -34,8 +34,9 @@ pub fn Service.lookup(self, id: Id, edition: Id) -> Lookup {
 
 fn Service.get<T: Json + Owned>(self, path: Url) -> T {
   // Without `:once`, the client would resend a request whose connection closed, and that one
-  // wouldn't be counted against the allowance.
-  sent = @api.send(path, web.Request { effect: :once })
+  // wouldn't be counted against the allowance. `truncate_body` keeps the status and Retry-After of
+  // an error whose body is too large or breaks off.
+  sent = @api.send(path, web.Request { effect: :once, truncate_body: true })
   :response(response) = sent else fail Trouble {
     message: sent.describe(),
     retry_after: if may_pass(sent) { 0s } else { none },
@@ -47,6 +48,7 @@ fn Service.get<T: Json + Owned>(self, path: Url) -> T {
     fail Trouble { message, retry_after: response.retry_after(Clock.now()) else 0s }
   }
 
+  if response.truncated { fail Trouble { message: "its answer is over 16 MB" } }
   json.decode<T>(response.body) catch e {
     // A body that had no length may just have been cut off.
     retry_after: Duration? = if response.maybe_truncated { 0s } else { none }

@@ -83,3 +83,14 @@ test retry_after_for {
   :not_sent(:tls_mismatch)                      => none
   :too_large(200, :body)                        => none
 }
+
+test "a page may have 16 MB, and an error's status counts whatever its size" {
+  page = `{"edition": "mon", "total": 0, "offset": 0, "entries": []}`
+  largest = page + " ".repeat((16 << 20) - page.size)
+  with Http = web.FakeHttp { replies: [web.reply(200, largest)] } {
+    expect example().page(0, none).edition == "mon"
+  }
+
+  expect retry_after_for(web.reply(200, largest + " ")) is none
+  expect retry_after_for(web.reply(503, largest + " ", [("retry-after", "7")])) == 7s
+}

@@ -15,10 +15,14 @@ import services
 class Counting(services.Handler):
     requests = 0
     hangs_up_every = None
+    raw_reply = None
 
     def do_GET(self):
         Counting.requests += 1
-        if Counting.hangs_up_every and Counting.requests % Counting.hangs_up_every == 0:
+        if Counting.raw_reply:
+            self.wfile.write(Counting.raw_reply)
+            self.close_connection = True
+        elif Counting.hangs_up_every and Counting.requests % Counting.hangs_up_every == 0:
             self.close_connection = True
         else:
             super().do_GET()
@@ -71,6 +75,17 @@ assert {winner[1] for winner in full_read(("0.5", "0.5"))} <= {row[0] for row in
 Counting.hangs_up_every = 7
 expect_final(("0.9", "0.1"), 50)
 Counting.hangs_up_every = None
+
+# A Retry-After still counts if the error's body breaks off, and this one is too long to wait for.
+Counting.raw_reply = b"HTTP/1.1 429 Too Many Requests\r\nRetry-After: 61\r\nContent-Length: 99\r\n\r\nslow"
+code, _ = run(("0.5", "0.5"), 50)
+assert code == 3 and Counting.requests == 1, (code, Counting.requests)
+
+# A page that breaks off is worth another try.
+Counting.raw_reply = b"HTTP/1.1 200 OK\r\nContent-Length: 99\r\n\r\n{"
+code, _ = run(("0.5", "0.5"), 2)
+assert code == 3 and Counting.requests == 2, (code, Counting.requests)
+Counting.raw_reply = None
 
 # The worst case: the rankings are opposite, so everyone ties and nothing can be left unread.
 quality = {f"supplier-{n}": n for n in range(50_000)}
