@@ -40,6 +40,9 @@ class Handler(http.server.BaseHTTPRequestHandler):
             return self.send_error(404)
 
         answer = ranking.page(int(query["offset"])) if action == "ranking" else ranking.lookup(query["id"])
+        self.send_answer(answer)
+
+    def send_answer(self, answer):
         body = json.dumps(answer).encode()
         self.send_response(200)
         self.send_header("Content-Type", "application/json")

@@ -6,32 +6,69 @@ import ./search { Goal, Outcome }
 import ./standings { Candidate, Standings, Total, Winner }
 
 pub fn text(outcome: Outcome, goal: Goal) -> Text {
-  list = match outcome.verdict {
-    :final(winners) => final_list(winners, goal)
-    :open(now) => contenders(now, outcome, goal)
+  claim result.starts_with(if outcome.verdict is :final(_) { "Final" } else { "Not final" })
+
+  // The table has a row for everyone in the verdict, and no bound in it is rounded.
+  claim any unicode.format_table(rows, _) returned laid_out {
+    result.contains(laid_out) and match outcome.verdict {
+      :final(winners) => lists_winners(rows, winners)
+      :open(now) => lists_contenders(rows, now)
+    }
   }
 
+  heading = heading_of(outcome, goal)
+  listing = match outcome.verdict {
+    :final(winners) => unicode.format_table(winner_rows(winners), [:right])
+    :open(now) => unicode.format_table(contender_rows(now, outcome.known), [])
+  }
+
+  whole = heading + listing + footer_of(outcome, goal)
+  prove appears_at(whole.bytes, listing.bytes, heading.size)
+  whole
+}
+
+fn heading_of(outcome: Outcome, goal: Goal) -> Text {
+  if outcome.verdict is :final(_) { return "Final: the best {goal.places}, with ties.\n\n" }
+  reason = if outcome.failure is some(failure) {
+    "the {failure.side.name} service failed"
+  } else {
+    "the allowance ran out"
+  }
+
+  "Not final: {reason}. These could be among the best {goal.places}.\n\n"
+}
+
+fn footer_of(outcome: Outcome, goal: Goal) -> Text {
   editions = Side.all.map(side => "{side.name} {edition_of(outcome.known, side)}").join(", ")
   spent = outcome.spent
   kinds = "{spent.pages.with_noun("page", "pages")}, {spent.lookups.with_noun("lookup", "lookups")}"
-  "{list}\nEditions: {editions}\nRequests: {spent.total()} of {goal.allowance} ({kinds})\n"
+  "\nEditions: {editions}\nRequests: {spent.total()} of {goal.allowance} ({kinds})\n"
 }
 
-fn final_list(winners: [Winner], goal: Goal) -> Text {
+fn winner_rows(winners: [Winner]) -> List<List<Text>> {
+  claim lists_winners(result, winners)
+
   var rows: List<List<Text>> = [["place", "supplier", "score"]]
-  for winner in winners {
+  for at, winner in winners {
+    invariant lists_winners(rows, winners[..at])
+
     rows.push(["{winner.place}", winner.candidate.id, bounds(winner.candidate)])
   }
 
-  "Final: the best {goal.places}, with ties.\n\n{unicode.format_table(rows, [:right])}"
+  rows
 }
 
-fn contenders(now: Standings, outcome: Outcome, goal: Goal) -> Text {
+fn contender_rows(now: Standings, known: Knowledge) -> List<List<Text>> {
+  claim lists_contenders(result, now)
+
   // Until a ranking's first page is read, the upper bounds only reflect the largest legal score.
-  has_ceiling = Side.all.all(side => not outcome.known.needs_first_page(side))
+  has_ceiling = Side.all.all(side => not known.needs_first_page(side))
 
   var rows: List<List<Text>> = [["contender", "score"]]
-  for each in now.contenders {
+  for at, each in now.contenders {
+    invariant rows.size == at + 1
+    invariant every i in 0..at { shows_contender(rows[i + 1], now.contenders[i]) }
+
     rows.push([each.id, if has_ceiling { bounds(each) } else { "{number(each.low)} or more" }])
   }
 
@@ -39,22 +76,75 @@ fn contenders(now: Standings, outcome: Outcome, goal: Goal) -> Text {
     rows.push(["(anyone not yet seen)", if has_ceiling { "up to {number(high)}" } else { "any" }])
   }
 
-  reason = if outcome.failure is some(failure) {
-    "the {failure.side.name} service failed"
-  } else {
-    "the allowance ran out"
-  }
-
-  "Not final: {reason}. These could be among the best {goal.places}.\n\n{unicode.format_table(rows, [])}"
+  rows
 }
 
 fn bounds(candidate: Candidate) -> Text {
+  claim spells_bounds(result.bytes, candidate)
+
   if candidate.is_exact() { return number(candidate.low) }
   "{number(candidate.low)} to {number(candidate.high)}"
 }
 
-fn number(total: Total) -> Text { "{total}".without_trailing_zeros() }
+fn number(total: Total) -> Text {
+  claim spells(result.bytes, total)
+
+  total.text().trim_end_chars("0").trim_suffix(".")
+}
 
 fn edition_of(known: Knowledge, side: Side) -> Text {
   printf.replace_control_chars(known.reading(side).edition else return "(unread)")
+}
+
+// ## Terms for claims
+// A table's first row is its heading.
+
+spec fn lists_winners(rows: [List<Text>], winners: [Winner]) -> Bool {
+  rows.size == 1 + winners.size
+    and every at, winner in winners { shows_winner(rows[at + 1], winner) }
+}
+
+spec fn lists_contenders(rows: [List<Text>], now: Standings) -> Bool {
+  rows.size == 1 + now.contenders.size + (if now.unseen_high is none { 0 } else { 1 })
+    and (every at, each in now.contenders { shows_contender(rows[at + 1], each) })
+    and if now.unseen_high is some(high) { warns_of_unseen(rows[rows.size - 1], high) }
+}
+
+spec fn shows_winner(row: [Text], winner: Winner) -> Bool {
+  row is [place, id, score]
+    and place.bytes == signed_decimal(winner.place)
+    and id == winner.candidate.id
+    and spells_bounds(score.bytes, winner.candidate)
+}
+
+spec fn shows_contender(row: [Text], contender: Candidate) -> Bool {
+  row is [id, score]
+    and id == contender.id
+    and (spells_bounds(score.bytes, contender)
+      or (score.ends_with(" or more") and spells(score.bytes[..score.size - 8], contender.low)))
+}
+
+spec fn warns_of_unseen(row: [Text], high: Total) -> Bool {
+  row is [who, score]
+    and who == "(anyone not yet seen)"
+    and (score == "any" or (score.starts_with("up to ") and spells(score.bytes[6..], high)))
+}
+
+spec fn spells_bounds(shown: [u8], candidate: Candidate) -> Bool {
+  if candidate.low == candidate.high { return spells(shown, candidate.low) }
+  any at in 0..shown.size {
+    appears_at(shown, " to ", at)
+      and spells(shown[..at], candidate.low)
+      and spells(shown[at + 4..], candidate.high)
+  }
+}
+
+// True if `shown` is the total to all nine places, less only zeros after the point, or the point
+// too.
+spec fn spells(shown: [u8], total: Total) -> Bool {
+  opaque
+  in_full = fixed_point_text(total.units, 9)
+  shown.is_prefix_of(in_full)
+    and shown.size >= in_full.size - 10
+    and every at in shown.size..in_full.size { in_full[at] == '0' or in_full[at] == '.' }
 }

@@ -3,6 +3,7 @@
 # lists with those from reading both rankings in full.
 import os
 import pathlib
+import random
 import subprocess
 import sys
 from fractions import Fraction
@@ -16,6 +17,7 @@ class Counting(services.Handler):
     requests = 0
     hangs_up_every = None
     raw_reply = None
+    answers = []  # This run's paths, each with its answer.
 
     def do_GET(self):
         Counting.requests += 1
@@ -27,22 +29,32 @@ class Counting(services.Handler):
         else:
             super().do_GET()
 
+    def send_answer(self, answer):
+        Counting.answers.append((self.path, answer))
+        super().send_answer(answer)
+
 
 server = services.start(int(os.environ["PORT"]), {}, Counting)
 
 
-def full_read(weights):
+def real_totals(weights):
     totals = {}
     for name, weight in zip(["quality", "punctuality"], weights):
         for supplier, score in server.rankings[name].scores.items():
             totals[supplier] = totals.get(supplier, 0) + Fraction(weight) * Fraction(str(score))
 
+    return totals
+
+
+def full_read(weights):
+    totals = real_totals(weights)
     top = sorted(totals.values(), reverse=True)[:10]
     return sorted((top.index(total) + 1, supplier, total) for supplier, total in totals.items() if total >= top[-1])
 
 
 def run(weights, allowance):
     Counting.requests = 0
+    Counting.answers = []
     url = f"http://127.0.0.1:{server.server_port}"
     options = f"--quality {url}/quality --punctuality {url}/punctuality --allowance {allowance}"
     options += f" --quality-weight {weights[0]} --punctuality-weight {weights[1]}"
@@ -61,6 +73,35 @@ def expect_final(weights, allowance):
         assert Fraction(row[2]) <= total <= Fraction(row[-1]), (row, total)
 
 
+def expect_hundreds_of_contenders(weights, allowance):
+    """Works out the bounds from the answers that were sent, of which none may end a ranking."""
+    code, rows = run(weights, allowance)
+    told, ceilings = [], []
+    for name, weight in zip(["quality", "punctuality"], weights):
+        answers = [answer for path, answer in Counting.answers if path.startswith(f"/{name}/")]
+        paged = [entry for answer in answers for entry in answer.get("entries", [])]
+        entries = paged + [answer for answer in answers if "score" in answer]
+        told.append({entry["id"]: Fraction(weight) * Fraction(str(entry["score"])) for entry in entries})
+        ceilings.append(told[-1][paged[-1]["id"]])
+
+    low = {supplier: sum(scores.get(supplier, 0) for scores in told) for supplier in told[0].keys() | told[1].keys()}
+    high = {supplier: sum(scores.get(supplier, top) for scores, top in zip(told, ceilings)) for supplier in low}
+    by_low = sorted(low, key=lambda supplier: (-low[supplier], supplier))
+    cutoff = low[by_low[9]]
+    expected = [(supplier, low[supplier], high[supplier]) for supplier in by_low if high[supplier] >= cutoff]
+
+    assert code == 1 and len(rows) > 200, (code, len(rows))
+    if sum(ceilings) >= cutoff:
+        *words, bound = rows.pop()
+        assert " ".join(words) == "(anyone not yet seen) up to" and Fraction(bound) == sum(ceilings), (words, bound)
+
+    assert [(row[0], Fraction(row[1]), Fraction(row[-1])) for row in rows] == expected, rows
+
+    totals = real_totals(weights)
+    for row in rows:
+        assert Fraction(row[1]) <= totals[row[0]] <= Fraction(row[-1]), row
+
+
 # Reading these in full takes 200 requests, and a quarter of that has to be enough.
 server.rankings = services.sample_rankings()
 for weights in [("0.5", "0.5"), ("0.7", "0.3"), ("0.01", "0.99"), ("1", "0")]:
@@ -70,6 +111,8 @@ for weights in [("0.5", "0.5"), ("0.7", "0.3"), ("0.01", "0.99"), ("1", "0")]:
 code, rows = run(("0.5", "0.5"), 26)
 assert code == 1 and Counting.requests == 26
 assert {winner[1] for winner in full_read(("0.5", "0.5"))} <= {row[0] for row in rows}
+
+expect_hundreds_of_contenders(("0.5", "0.5"), 10)
 
 # The HTTP client mustn't resend, uncounted, a request whose kept connection was closed.
 Counting.hangs_up_every = 7
@@ -86,6 +129,15 @@ Counting.raw_reply = b"HTTP/1.1 200 OK\r\nContent-Length: 99\r\n\r\n{"
 code, _ = run(("0.5", "0.5"), 2)
 assert code == 3 and Counting.requests == 2, (code, Counting.requests)
 Counting.raw_reply = None
+
+# These scores and weights use all their decimal places, and so must the bounds.
+rng = random.Random(5)
+server.rankings = {
+    name: services.Ranking({f"supplier-{n}": rng.randrange(10**8) / 10**6 for n in range(5000)}, "a")
+    for name in ["quality", "punctuality"]
+}
+expect_hundreds_of_contenders(("0.667", "0.333"), 6)
+expect_final(("0.667", "0.333"), 50)
 
 # The worst case: the rankings are opposite, so everyone ties and nothing can be left unread.
 quality = {f"supplier-{n}": n for n in range(50_000)}
