@@ -4,10 +4,13 @@ import server/scenarios {
   Behavior, CommandResult, FakeResponse, PeerRequest, Peers, checkpoint, peer_address, run_command,
   set_peer, set_peer_behavior,
 }
-import ./model { Drawn, Small, Supplier }
-import ./reading { Lookup }
+import ./knowledge { Thousandths }
+import ./model { Bounds, Drawn, Small, Supplier, Told }
+import ./reading { Lookup, Millionths }
+import ./standings { Billionths }
 
 with scenarios
+with Peers = Rankings {}
 
 // ## The fake services
 
@@ -20,10 +23,12 @@ shared type Rankings {
   revisions: List<Revision> = [],
   keeps_old_editions: Bool = false,
   page_size: Size = 2,
+  point: Millionths = 1,
   requests: Size = 0,
   dropped: Set<Int> = Set(),                // These requests, counted from 0, get no answer.
   refused: Map<Int, FakeResponse> = Map(),  // And these get an error.
   arrivals: List<Moment> = [],
+  told: [Told; 2] = [Told {}, Told {}],  // The first is the quality service's.
 }
 
 Rankings is Peers {
@@ -38,25 +43,37 @@ Rankings is Peers {
     if @dropped.has(@requests - 1) { return FakeResponse { status: 0 } }
 
     is_quality = request.peer == "quality"
-    entries = model.ranking(suppliers_in(edition, @suppliers, @revisions), each => if is_quality {
-      each.quality
-    } else {
-      each.punctuality
-    })
+    entries = model.ranking(
+      suppliers_in(edition, @suppliers, @revisions),
+      each => if is_quality { each.quality } else { each.punctuality },
+      @point,
+    )
 
+    edit told = @told[if is_quality { 0 } else { 1 }]
     match request.route {
       ["GET", "ranking"] => {
         offset = request.query["offset"].to_int() else panic("the offset is a number")
-        FakeResponse { body: json.encode(model.page(entries, edition, offset, @page_size)) }
+        page = model.page(entries, edition, offset, @page_size)
+        told = told.after_page(page)
+        FakeResponse { body: json.encode(page) }
       }
       ["GET", "score"] => {
         id = request.query["id"]
         score = entries.first_where(entry => entry.id == id)?.score else 0
-        FakeResponse { body: json.encode(Lookup { edition, id, score }) }
+        lookup = Lookup { edition, id, score }
+        told = told.after_lookup(lookup)
+        FakeResponse { body: json.encode(lookup) }
       }
       else => FakeResponse { status: 404 }
     }
   }
+}
+
+// Goes back to before the first request, so that the same editions come out again for another run.
+fn Rankings.rewind(edit self) {
+  @requests = 0
+  @refused = Map()
+  @told = [Told {}, Told {}]
 }
 
 fn suppliers_in(edition: Str, first: [Supplier], revisions: [Revision]) -> List<Supplier> {
@@ -87,6 +104,119 @@ fn places_in(run: CommandResult) -> List<Text> { rows(run).map(row => "{row[0]} 
 
 fn model_places(suppliers: [Supplier], weights: (Int, Int), places: Int) -> List<Text> {
   model.best(suppliers, weights, places).map(((place, id)) => "{place} {id}")
+}
+
+// ## Checking a report against the model
+
+fn billionths(word: Str) -> Int {
+  (Billionths.read(word) else panic("{word} isn't a number")).units
+}
+
+const no_bound = Int.max_value()
+
+// Returns the bounds that each row of the table states.
+fn bounds_in(run: CommandResult) -> List<Bounds> {
+  rows(run).map(row => {
+    (id, words) = if row[0] == "(anyone" {
+      (Text(model.unseen), row[4..])
+    } else if run.exit_code == 0 {
+      (row[1], row[2..])
+    } else {
+      (row[0], row[1..])
+    }
+
+    (low, high) = match words {
+      ["any"] => (0, no_bound)
+      ["up", "to", most] => (0, billionths(most))
+      [least, "or", "more"] => (billionths(least), no_bound)
+      [least, "to", most] => (billionths(least), billionths(most))
+      [exact] => (billionths(exact), billionths(exact))
+      else => panic("a row has no score")
+    }
+
+    Bounds { id, low, high }
+  })
+}
+
+// Returns each supplier's scores in the two editions that the report names. It must hold for any
+// edition of a ranking that it calls unread, so the first will do.
+fn named_suppliers(run: CommandResult) -> List<Supplier> {
+  named =
+    run.stdout.lines().first_where(line => line.starts_with("Editions:")) else panic("no editions")
+  words = named.replace(",", "").replace("(unread)", "e0").words().map(word => Text(word))
+  quality = suppliers_in(words[2], Peers.suppliers, Peers.revisions)
+  punctuality = suppliers_in(words[4], Peers.suppliers, Peers.revisions)
+  Set.of((quality + punctuality).map(each => each.id)).keys().map(id => Supplier {
+    id,
+    quality: quality.first_where(each => each.id == id)?.quality,
+    punctuality: punctuality.first_where(each => each.id == id)?.punctuality,
+  })
+}
+
+// Expects what the buyer relies on, going by the real scores. `weights` are in thousandths.
+fn expect_no_harm(run: CommandResult, weights: (Int, Int), places: Int) {
+  suppliers = named_suppliers(run)
+  if run.exit_code == 0 {
+    expect places_in(run) == model_places(suppliers, weights, places)
+  }
+
+  winners = model.best(suppliers, weights, places).map(winner => winner.1)
+  shown = bounds_in(run)
+  for each in suppliers {
+    points = weights.0 * (each.quality else 0) + weights.1 * (each.punctuality else 0)
+    total = points * Peers.point.units
+    if shown.first_where(row => row.id == each.id) is some(row) {
+      expect row.low <= total <= row.high
+    } else if winners.has(each.id) {
+      // The last row only stands for those that no page has shown.
+      expect shown.last() is some(row) and row.id == model.unseen and total <= row.high
+      expect not Peers.told.any(told => told.top.any(entry => entry.id == each.id))
+    }
+  }
+}
+
+// Expects the report to say just what follows from the services' answers.
+fn expect_all_that_was_told(run: CommandResult, weights: (Int, Int), places: Int) {
+  (quality, punctuality) = (Peers.told[0], Peers.told[1])
+  left = model.contenders(quality, punctuality, weights, places)
+  is_final = model.are_settled(left)
+  expect (run.exit_code == 0) == is_final and run.stdout.starts_with("Final") == is_final
+
+  lacks_a_page =
+    (weights.0 > 0 and quality.edition is none) or (weights.1 > 0 and punctuality.edition is none)
+  expect bounds_in(run)
+    == left.map(each => if lacks_a_page { Bounds { ..each, high: no_bound } } else { each })
+
+  editions =
+    "quality {quality.edition else "(unread)"}, punctuality {punctuality.edition else "(unread)"}"
+  expect run.stdout.contains("Editions: {editions}\nRequests: {Peers.requests} of ")
+}
+
+// Runs to the final list. Then it stops at each request on the way, once for want of an allowance
+// and once because that request fails. None of those lists may be settled already.
+fn check_every_ending(weights: (Int, Int), places: Int) {
+  options = "--top {places} --quality-weight {Thousandths.units(weights.0)}"
+    + " --punctuality-weight {Thousandths.units(weights.1)}"
+  check_run(options, 0, weights, places)
+
+  needed = Peers.requests
+  for answered in 0..needed {
+    Peers.rewind()
+    check_run("{options} --allowance {answered}", 1, weights, places)
+    expect Peers.requests == answered
+
+    Peers.rewind()
+    Peers.refused[answered] = FakeResponse { status: 404 }
+    check_run(options, 3, weights, places)
+    expect Peers.requests == answered + 1
+  }
+}
+
+fn check_run(options: Str, exit_code: Int, weights: (Int, Int), places: Int) {
+  run = best(options)
+  expect run.exit_code == exit_code
+  expect_no_harm(run, weights, places)
+  expect_all_that_was_told(run, weights, places)
 }
 
 fn six() -> List<Supplier> {
@@ -200,10 +330,10 @@ test "a final list matches the model, and one request fewer leaves every winner 
     expect run.exit_code == 0 and run.stdout.contains("Requests: {requests} of 500")
     expect places_in(run) == model_places(Peers.suppliers, weights, places)
 
+    Peers.rewind()
     short = best("{options} --allowance {requests - 1}")
-    expect short.exit_code == 1 and Peers.requests == requests + requests - 1
-    shown = rows(short).map(row => row[0])
-    expect shown.has("(anyone") or rows(run).all(row => shown.has(row[1]))
+    expect short.exit_code == 1 and Peers.requests == requests - 1
+    expect_no_harm(short, (weights.0 * 1000, weights.1 * 1000), places)
   })
 }
 
@@ -263,15 +393,17 @@ test "a ranking that never holds still ends with the allowance"
 
 type Early = Int where 0 <= it <= 9
 
-test "whenever editions change, a final list is that of the two editions that it names" (
+test "whenever editions change and wherever it stops, the report is that of the editions it names" (
   drawn: List<Drawn>,
   changes: List<(Bool, Early, List<Drawn>)>,
   keeps_old_editions: Bool,
+  thirds: (Small, Small),
   places: Few,
 )
     with Peers = Rankings {
       suppliers: model.suppliers_of(drawn.first_items(12)),
       keeps_old_editions,
+      point: 1.111111,
     } {
   for (is_quality, after, revised) in changes.first_items(4) {
     peer = if is_quality { "quality" } else { "punctuality" }
@@ -282,23 +414,14 @@ test "whenever editions change, a final list is that of the two editions that it
     })
   }
 
-  with_services(() => {
-    run = best("--top {places}")
-    expect run.exit_code == 0
+  weights = if thirds == (0, 0) { (500, 500) } else { (thirds.0 * 333, thirds.1 * 333) }
+  with_services(() => check_every_ending(weights, places))
+}
 
-    named = run.stdout.lines().first_where(line => line.starts_with("Editions:"))
-      else panic("no editions")
-    words = named.replace(",", "").words().map(word => Text(word))
-    quality = suppliers_in(words[2], Peers.suppliers, Peers.revisions)
-    punctuality = suppliers_in(words[4], Peers.suppliers, Peers.revisions)
-    both = List.filled_by(12, at => Supplier {
-      id: "s{at}",
-      quality: quality.get(at)?.quality,
-      punctuality: punctuality.get(at)?.punctuality,
-    })
-
-    expect places_in(run) == model_places(both, (1, 1), places)
-  })
+test "the report is right however soon after a change it stops"
+    with Peers = Rankings { suppliers: six(), point: 1.111111 } {
+  Peers.revisions = [Revision { ..acme_slips(each(1..5)), peer: each("quality", "punctuality") }]
+  with_services(() => check_every_ending((667, 333), 2))
 }
 
 test "a service that fails leaves the list open" with Peers = Rankings { suppliers: six() } {
