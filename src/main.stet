@@ -55,6 +55,33 @@ fn complain(exit: Exit, message: Str) -> u8 {
 }
 
 fn main() -> u8 {
+  // There's one search, for what the buyer asked, and no other way to make a request.
+  claim search.run.calls.size <= 1
+  claim never uses network except [search.run]
+  claim before search.run(_, goal) {
+    any cli.read<Options>(_, _, _, _, _) returned options {
+      goal.weights.quality == options.quality_weight
+        and goal.weights.punctuality == options.punctuality_weight
+        and goal.places == options.top
+        and goal.allowance == options.allowance
+    }
+  }
+
+  // What's printed is the report of that search.
+  claim before io.write_stdout(printed) {
+    any search.run(_, goal) returned outcome {
+      any report.text(reported, reported_goal) returned words {
+        identical(reported, outcome) and reported_goal == goal and printed == words.bytes
+      }
+    }
+  }
+
+  // It only exits with 0 once it has printed a final list.
+  claim if result == 0 {
+    (any search.run(_, _) returned outcome { outcome.verdict is :final(_) })
+      and io.write_stdout returned _
+  }
+
   options = cli.read<Options>("best-ten") catch e { return cli.report(e) }
   services = connect(options) catch _ {
     return complain(:bad_option, "--quality and --punctuality must each be an http or https URL")
