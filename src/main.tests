@@ -26,7 +26,7 @@ shared type Rankings {
   point: Millionths = 1,
   requests: Size = 0,
   dropped: Set<Int> = Set(),                // These requests, counted from 0, get no answer.
-  refused: Map<Int, FakeResponse> = Map(),  // And these get an error.
+  refused: Map<Int, FakeResponse> = Map(),  // And these get the wrong one.
   arrivals: List<Moment> = [],
   told: [Told; 2] = [Told {}, Told {}],  // The first is the quality service's.
 }
@@ -217,6 +217,13 @@ fn check_run(options: Str, exit_code: Int, weights: (Int, Int), places: Int) {
   expect run.exit_code == exit_code
   expect_no_harm(run, weights, places)
   expect_all_that_was_told(run, weights, places)
+
+  // A ranking with no weight is only asked while a score of 0 could still get on the list.
+  for (name, weight) in [("quality", weights.0), ("punctuality", weights.1)] {
+    if weight == 0 and run.stderr.contains("the {name} service") {
+      expect bounds_in(run).count(row => row.low > 0) < places
+    }
+  }
 }
 
 fn six() -> List<Supplier> {
@@ -527,6 +534,11 @@ test "slow answers are waited for, up to the timeout" with Peers = Rankings { su
     set_peer("quality", :slow(20s))
     expect best("--top 2").exit_code == 0
     expect best("--top 2 --timeout 10s").exit_code == 3
+
+    set_peer("quality", :slow(29s))
+    expect best("--top 2").exit_code == 0
+    set_peer("quality", :slow(31s))
+    expect best("--top 2").exit_code == 3
   })
 }
 
@@ -566,7 +578,19 @@ test "a service that contradicts itself has all its scores dropped"
     set_peer_behavior("quality", Behavior { body: same_page })
     run = best("")
     expect run.exit_code == 3 and run.stderr.contains("doesn't start where it was asked to")
-    expect not run.stdout.contains("zinc")
+    expect not run.stdout.contains("zinc") and run.stdout.contains("Requests: 3 of 500")
+  })
+}
+
+test "a lookup that contradicts the pages ends the search, and drops just that ranking"
+    with Peers = Rankings { suppliers: late_leaders() } {
+  Peers.refused[3] = FakeResponse { body: `{"edition": "e0", "id": "acme", "score": 5000}` }
+  with_services(() => {
+    run = best("--top 2")
+    expect run.exit_code == 3 and Peers.requests == 4
+    expect run.stderr.contains("a score that was looked up doesn't fit its pages")
+    expect run.stdout.contains("Editions: quality e0, punctuality (unread)")
+    expect rows(run)[..2] == [["acme", "450", "or", "more"], ["bolt", "445", "or", "more"]]
   })
 }
 

@@ -52,14 +52,18 @@ def full_read(weights):
     return sorted((top.index(total) + 1, supplier, total) for supplier, total in totals.items() if total >= top[-1])
 
 
-def run(weights, allowance):
+def start(weights, allowance, stdout):
     Counting.requests = 0
     Counting.answers = []
     url = f"http://127.0.0.1:{server.server_port}"
     options = f"--quality {url}/quality --punctuality {url}/punctuality --allowance {allowance}"
     options += f" --quality-weight {weights[0]} --punctuality-weight {weights[1]}"
     command = [os.environ["PROGRAM"], *options.split()]
-    done = subprocess.run(command, capture_output=True, text=True, timeout=240)
+    return subprocess.run(command, stdout=stdout, stderr=subprocess.PIPE, text=True, timeout=240)
+
+
+def run(weights, allowance):
+    done = start(weights, allowance, subprocess.PIPE)
     assert f"Requests: {Counting.requests} of {allowance} " in done.stdout, (Counting.requests, done)
     return done.returncode, [line.split() for line in done.stdout.split("\n\n")[1].splitlines()[1:]]
 
@@ -113,6 +117,12 @@ assert code == 1 and Counting.requests == 26
 assert {winner[1] for winner in full_read(("0.5", "0.5"))} <= {row[0] for row in rows}
 
 expect_hundreds_of_contenders(("0.5", "0.5"), 10)
+
+# A final list that couldn't be written isn't a success.
+reader, writer = os.pipe()
+os.close(reader)
+assert start(("0.5", "0.5"), 50, writer).returncode == 4
+os.close(writer)
 
 # The HTTP client mustn't resend, uncounted, a request whose kept connection was closed.
 Counting.hangs_up_every = 7
