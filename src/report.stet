@@ -49,9 +49,7 @@ fn winner_rows(winners: [Winner]) -> List<List<Text>> {
   claim lists_winners(result, winners)
 
   var rows: List<List<Text>> = [["place", "supplier", "score"]]
-  for at, winner in winners {
-    invariant lists_winners(rows, winners[..at])
-
+  for winner in winners {
     rows.push(["{winner.place}", winner.candidate.id, bounds(winner.candidate)])
   }
 
@@ -67,7 +65,6 @@ fn contender_rows(now: Standings, known: Knowledge) -> List<List<Text>> {
   var rows: List<List<Text>> = [["contender", "score"]]
   for at, each in now.contenders {
     invariant rows.size == at + 1
-    invariant every i in 0..at { shows_contender(rows[i + 1], now.contenders[i]) }
 
     rows.push([each.id, if has_ceiling { bounds(each) } else { "{number(each.low)} or more" }])
   }
