@@ -82,6 +82,13 @@ fn main() -> u8 {
       and io.write_stdout returned _
   }
 
+  // And with 1 once it has printed the contenders that were left when the allowance ran out.
+  claim if result == 1 {
+    (any search.run(_, goal) returned outcome {
+      outcome.verdict is :open(_) and outcome.spent.total() == goal.allowance
+    }) and io.write_stdout returned _
+  }
+
   options = cli.read<Options>("best-ten") catch e { return cli.report(e) }
   services = connect(options) catch _ {
     return complain(:bad_option, "--quality and --punctuality must each be an http or https URL")
