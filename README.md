@@ -52,18 +52,28 @@ It exits with 0 for a final list, 1 if the allowance ran out, 2 for a bad option
 
 ## What's proved, and what's only tested
 
-These are proved, for services that answer as above:
+These are proved of the whole search, under your weights and places, however it ends and however often editions change or requests fail. They suppose only that each service's answers from the edition that the search ends with are true to one ranking, as described above. For a ranking that ends unread, they hold for any edition.
 
-- A list that's judged final has exactly the suppliers, places and ties that reading both editions in full would give.
-- When the list is open, each supplier who belongs on it is a contender, or is covered by the bound for those not yet seen.
+- A final list has exactly the suppliers, places and ties that reading those two editions in full would give. So no score from another edition affects it.
+- When the list is open, each supplier who belongs on it is a contender, or is within the bound for those not yet seen.
 - Each winner's and contender's real score is within its bounds.
-- An answer from another edition empties what was read of that ranking. An honest answer from the same edition is never rejected as a contradiction, and keeps what was read true of that edition.
-- No request is made once the bounds have been found to settle the list.
-- No more requests are made than the allowance, and the count of those spent is the number of tries.
+
+These are proved whatever the services answer:
+
+- Before each request, the bounds from all that has been read are found to leave the list open.
+- No more requests are made than the allowance, and the search counts every try. It only stops with the list open if the allowance is spent or it reports a failed service.
+- An answer from another edition, or one that's found to be a contradiction, empties what was read of that ranking. Any other is kept under its edition's name, and an honest one is never taken for a contradiction.
+- No request follows a failure that's judged lasting, or one that's found to ask for a wait of over a minute.
+- The report begins with `Final` just when the list is final. Its table is given a row for each winner or contender, and the row for those not yet seen when there's such a bound. No bound in those rows is rounded.
+- The command searches at most once, with the weights, places and allowance from its options, and the list that it prints is that search's report. It only exits with 0 after printing a final list, and with 1 after printing an open one with the allowance spent.
+
+The proofs start from the options and the answers once they've been parsed, and stop at the rows of the table. They don't say that a run ends or that it never panics, and they rely on the claims of Stet's libraries.
 
 These are only tested, against a model that reads everything, fake services that fail and change editions, and real sockets:
 
-- Reading the options and the JSON, handing each answer to the right ranking, and printing the result.
-- That the test for "settled" isn't too strict: whenever the list is left open, some scores within the bounds would change it.
-- Retries, and noticing a service that contradicts itself. One that's wrong without contradicting what was read can't be noticed.
+- Accepting valid options, sending each request to the right URL, and reading the JSON.
+- Laying out the table, showing upper bounds once there are any, the lines that give the editions and the requests, and the other exit codes.
+- That the bounds are as narrow as the answers allow, and the test for "settled" isn't too strict. Generated searches are stopped at every request, and each report has to match a model of what had been answered by then.
+- Retries: which statuses and failures may pass, reading Retry-After, counting the tries in a row, and really waiting. Only the function that chooses each wait is proved.
+- Noticing a service that contradicts itself. One that's wrong without contradicting what was read can't be noticed.
 - The choice between a page and a lookup, which is an estimate, and can cost requests but not change the list. On 21 mixes of data and weights, it spends at most two more than the better of only paging and always looking up, and often far fewer.
