@@ -62,7 +62,7 @@ These are proved whatever the services answer:
 
 - Before each request, the bounds from all that has been read are found to leave the list open.
 - No more requests are made than the allowance, and the search counts every try. It only stops with the list open if the allowance is spent or it reports a failed service.
-- An answer from another edition, or one that's found to be a contradiction, empties what was read of that ranking. Any other is kept under its edition's name, and an honest one is never taken for a contradiction.
+- Adding an answer from another edition, or one that's found to be a contradiction, empties what was read of that ranking. Any other that's added is kept under its edition's name, and honest answers are never taken for a contradiction.
 - No request follows a failure that's judged lasting, or one that's found to ask for a wait of over a minute.
 - The report begins with `Final` just when the list is final. Its table is given a row for each winner or contender, and the row for those not yet seen when there's such a bound. No bound in those rows is rounded.
 - The command searches at most once, with the weights, places and allowance from its options, and the list that it prints is that search's report. It only exits with 0 after printing a final list, and with 1 after printing an open one with the allowance spent.
@@ -71,7 +71,7 @@ The proofs start from the options and the answers once they've been parsed, and 
 
 These are only tested, against a model that reads everything, fake services that fail and change editions, and real sockets:
 
-- Accepting valid options, sending each request to the right URL, and reading the JSON.
+- Accepting valid options, sending each request to the right URL, reading the JSON, and that no usable answer is thrown away.
 - Laying out the table, showing upper bounds once there are any, the lines that give the editions and the requests, and the other exit codes.
 - That the bounds are as narrow as the answers allow, and the test for "settled" isn't too strict. Generated searches are stopped at every request, and each report has to match a model of what had been answered by then.
 - Retries: which statuses and failures may pass, reading Retry-After, counting the tries in a row, and really waiting. Only the function that chooses each wait is proved.
