@@ -322,6 +322,21 @@ test "a ranking with no weight isn't read if the other settles the list"
   })
 }
 
+test "it doesn't page through a ranking's long tail of equal low scores" with Peers = Rankings {} {
+  tail = each(0, 1)
+  Peers.suppliers = List.filled_by(200, n => Supplier {
+    id: "s{n}",
+    quality: if n == 0 { 9000 } else { tail },
+    punctuality: 9000 - n,
+  })
+
+  Peers.page_size = 4
+  with_services(() => {
+    run = best("--top 6 --allowance 20")
+    expect run.exit_code == 0 and places_in(run) == model_places(Peers.suppliers, (1, 1), 6)
+  })
+}
+
 type Few = Int where 1 <= it <= 4
 
 test "a final list matches the model, and one request fewer leaves every winner in contention" (
