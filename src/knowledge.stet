@@ -40,8 +40,14 @@ pub fn Knowledge.needs_first_page(self, side: Side) -> Bool {
   @weights.of(side) > 0 and @reading(side).edition is none
 }
 
+// True if what's unread of this ranking could add to someone's combined score.
+pub fn Knowledge.can_narrow(self, side: Side) -> Bool {
+  @weights.of(side) > 0 and @reading(side).ceiling() > 0
+}
+
 fn Knowledge.candidate(self, id: Id) -> Candidate {
   claim result.id == id
+  claim @gives(result)
   claim every full: Editions {
     if @is_true_of(full) {
       result.low.units <= full.total(@weights, id) <= result.high.units
@@ -66,6 +72,7 @@ fn Knowledge.seen(self) -> List<Id> {
 }
 
 fn Knowledge.field(self) -> Field {
+  claim @gives_bounds(result.candidates)
   claim every full: Editions {
     if @is_true_of(full) {
       result.is_true_of(full.everyone(), id => full.total(@weights, id))
@@ -85,7 +92,7 @@ pub fn Knowledge.verdict(self, places: Places) -> Verdict {
     if @is_true_of(full) { result.is_right_for(full, @weights, places) }
   }
 
-  claim if result is :open(now) { not now.are_settled() }
+  claim if result is :open(now) { not now.are_settled() and @gives_bounds(now.contenders) }
 
   field = @field()
   now = field.standings(places)
@@ -130,6 +137,24 @@ pub spec fn Editions.is_within(self, weights: Weights, bounds: Candidate) -> Boo
 
 pub spec fn Knowledge.is_true_of(self, full: Editions) -> Bool {
   @quality.is_true_of(full.quality) and @punctuality.is_true_of(full.punctuality)
+}
+
+// True if these are just the bounds that the readings give. A missing score is taken to be
+// anything from 0 to its ranking's ceiling.
+spec fn Knowledge.gives(self, bounds: Candidate) -> Bool {
+  (quality, punctuality) = (@quality.known_score(bounds.id), @punctuality.known_score(bounds.id))
+  bounds.low.units
+      == @weights.quality.units * (quality else 0).units
+        + @weights.punctuality.units * (punctuality else 0).units
+    and bounds.high.units
+      == @weights.quality.units * (quality else @quality.ceiling()).units
+        + @weights.punctuality.units * (punctuality else @punctuality.ceiling()).units
+}
+
+pub spec fn Knowledge.gives_bounds(self, candidates: [Candidate]) -> Bool {
+  every each in candidates {
+    @gives(each) and (@quality.paged.has(each.id) or @punctuality.paged.has(each.id))
+  }
 }
 
 pub spec fn Verdict.is_right_for(self, full: Editions, weights: Weights, places: Int) -> Bool {

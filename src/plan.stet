@@ -18,6 +18,19 @@ data Doubt {
 
 // The list must still be open.
 pub fn next_question(known: Knowledge, now: Standings, places: Places) -> Question {
+  proved require known.gives_bounds(now.contenders)
+
+  // While any bound can still be narrowed, no request goes to a ranking that can't narrow one.
+  claim known.can_narrow(result.side)
+    or not (known.can_narrow(:quality) or known.can_narrow(:punctuality))
+
+  // It never asks for what has been read, or looks up a score before it has an edition to name.
+  claim not known.reading(result.side).is_complete()
+  claim if result.lookup is some(id) {
+    known.reading(result.side).known_score(id) is none
+      and known.reading(result.side).edition is not none
+  }
+
   if Side.all.first_where(side => known.needs_first_page(side)) is some(side) {
     return Question { side }
   }
@@ -53,6 +66,11 @@ fn steepest_page(known: Knowledge) -> Question {
 }
 
 fn doubts_among(contenders: [Candidate], known: Knowledge) -> List<Doubt> {
+  proved require known.gives_bounds(contenders)
+  claim every doubt in result {
+    known.can_narrow(doubt.side) and known.reading(doubt.side).known_score(doubt.id) is none
+  }
+
   spreads = Side.all.map(side => {
     widest = F64(known.reading(side).ceiling()) * F64(known.weights.of(side))
     min(trend_of(known, side).fall_to_end(), widest)

@@ -106,3 +106,20 @@ test "with uneven weights, mixing pages and lookups beats both plain strategies"
   expect cost(suppliers, 99, :planned) == 23
   expect cost(suppliers, 99, :eager_lookups) == 43 and cost(suppliers, 99, :only_pages) == 178
 }
+
+type Leaders = Int where 1 <= it <= 9
+type LowScore = Int where 0 <= it <= 100
+
+test "a ranking that drops at once to a flat tail costs no more than looking the scores up" (
+  leaders: Leaders,
+  tail: LowScore,
+  is_quality: Bool,
+) {
+  suppliers = List.filled_by(600, n => {
+    (steep, gentle) = (if n >= 600 - leaders { 100_000 } else { tail }, 10_000 - n)
+    (quality, punctuality) = if is_quality { (steep, gentle) } else { (gentle, steep) }
+    Supplier { id: "s{n}", quality, punctuality }
+  })
+
+  expect cost(suppliers, 1, :planned) <= cost(suppliers, 1, :eager_lookups) + 2
+}
