@@ -60,7 +60,11 @@ fn trend_of(known: Knowledge, side: Side) -> Trend {
 
 fn steepest_page(known: Knowledge) -> Question {
   unfinished = Side.all.filter(side => not known.reading(side).is_complete())
-  side = unfinished.max_by(each => trend_of(known, each).fall_per_page)
+  narrowing = unfinished.filter(side => known.can_narrow(side))
+
+  // If no bound can be narrowed, all that's left to find is who else scores 0.
+  side = narrowing.max_by(each => trend_of(known, each).fall_per_page)
+    else unfinished.first()
     else panic("two complete readings settle the list")
   Question { side }
 }

@@ -110,7 +110,7 @@ test "with uneven weights, mixing pages and lookups beats both plain strategies"
 type Leaders = Int where 1 <= it <= 9
 type LowScore = Int where 0 <= it <= 100
 
-test "a ranking that drops at once to a flat tail costs no more than looking the scores up" (
+test "a flat tail costs no more than looking up everyone whom it leaves in doubt" (
   leaders: Leaders,
   tail: LowScore,
   is_quality: Bool,
@@ -121,5 +121,6 @@ test "a ranking that drops at once to a flat tail costs no more than looking the
     Supplier { id: "s{n}", quality, punctuality }
   })
 
-  expect cost(suppliers, 1, :planned) <= cost(suppliers, 1, :eager_lookups) + 2
+  // The plan can't know that the tail stays flat, and each of its points puts one more in doubt.
+  expect cost(suppliers, 1, :planned) <= cost(suppliers, 1, :eager_lookups) + 2 + tail
 }

@@ -22,9 +22,9 @@ pub fn of(read: Reading, weight: Weight) -> Trend {
   page_size = F64(scores.size) / F64(read.page_count)
   pages_left = (F64(read.total - scores.size) / page_size).ceil()
 
-  // Scores often drop fastest at the very top, so the later half is the better guide. If all that
-  // has been read is tied, all we know is that the ceiling is 0 after the last page.
-  from = if scores[last / 2] > scores[last] { last / 2 } else { 0 }
+  // Scores often drop fastest at the very top, so the later half is the better guide. If that's
+  // all tied, all we know is that the ceiling is 0 after the last page.
+  from = last / 2
   fall = if scores[from] > scores[last] {
     F64(scores[from] - scores[last]) / F64(last - from) * page_size
   } else {
