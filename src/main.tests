@@ -609,6 +609,20 @@ test "a lookup that contradicts the pages ends the search, and drops just that r
   })
 }
 
+test "two suppliers whose ids aren't valid text aren't taken for one" with Peers = Rankings {} {
+  // Python writes these for the Latin-1 bytes of Müller and Möller.
+  for number, id in [`M\udcfcller`, `M\udcf6ller`] {
+    entries = `[{"id": "` + id + `", "score": 60}, {"id": "acme", "score": 50}]`
+    body = `{"edition": "e0", "total": 2, "offset": 0, "entries": ` + entries + "}"
+    Peers.refused[number] = FakeResponse { body }
+  }
+
+  with_services(() => {
+    run = best("--top 1")
+    expect run.exit_code == 3 and run.stderr.contains("its answer can't be read")
+  })
+}
+
 test "a service can't put control characters on the terminal" with Peers = Rankings {} {
   with_services(() => {
     page =
