@@ -47,6 +47,7 @@ It exits with 0 for a final list, 1 if the allowance ran out, 2 for a bad option
     {"edition": "2027-01", "id": "acme", "score": 97.5}
 
 - Entries come highest first, with ties in any order that's fixed for the edition. The service chooses the size of a page, up to 16 MB.
+- Ids and editions are any text that isn't empty, and are compared byte for byte. One with half a surrogate pair is refused. Other names in an answer are ignored.
 - A score is from 0 to 1,000,000 with up to 6 decimal places. Any other is refused, and never rounded. A lookup of a supplier that isn't listed gives 0.
 - An edition never changes. The first request names none, and the rest name the one that it got. A service that no longer has that edition answers from its current one, and the command then drops all it has of that ranking and starts it again.
 

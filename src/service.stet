@@ -49,7 +49,9 @@ fn Service.get<T: Json + Owned>(self, path: Url) -> T {
   }
 
   if response.truncated { fail Trouble { message: "its answer is over 16 MB" } }
-  json.decode<T>(response.body) catch e {
+
+  // `decode` would read half a surrogate pair as U+FFFD, and two ids could then be taken for one.
+  json.decode_strict<T>(response.body, ignores_unknown_names: true) catch e {
     // A body that had no length may just have been cut off.
     retry_after: Duration? = if response.maybe_truncated { 0s } else { none }
     fail Trouble { message: "its answer can't be read: {e}", retry_after }

@@ -31,16 +31,18 @@ fn is_refused(status: u16, body: Str) -> Bool {
 }
 
 test is_refused {
-  200, `{"edition": "mon", "id": "a", "score": 0}`         => false
-  200, `{"edition": "mon", "id": "a", "score": 1000000}`   => false
-  404, `{"edition": "mon", "id": "a", "score": 0}`         => true
-  200, `{"edition": "mon", "id": "b", "score": 1}`         => true
-  200, `{"edition": "mon", "id": "a"}`                     => true
-  200, `{"id": "a", "score": 1}`                           => true
-  200, `{"edition": "mon", "id": "a", "score": -1}`        => true
-  200, `{"edition": "mon", "id": "a", "score": 1000001}`   => true
-  200, `{"edition": "mon", "id": "a", "score": 0.1234567}` => true
-  200, `{"edition": "mon", "id": "a", "score": 1`          => true
+  200, `{"edition": "mon", "id": "a", "score": 0}`                   => false
+  200, `{"edition": "mon", "id": "a", "score": 1000000}`             => false
+  200, `{"edition": "mon", "id": "a", "score": 0, "note": "\ud83d"}` => false
+  200, `{"edition": "\ud83d", "id": "a", "score": 0}`                => true
+  404, `{"edition": "mon", "id": "a", "score": 0}`                   => true
+  200, `{"edition": "mon", "id": "b", "score": 1}`                   => true
+  200, `{"edition": "mon", "id": "a"}`                               => true
+  200, `{"id": "a", "score": 1}`                                     => true
+  200, `{"edition": "mon", "id": "a", "score": -1}`                  => true
+  200, `{"edition": "mon", "id": "a", "score": 1000001}`             => true
+  200, `{"edition": "mon", "id": "a", "score": 0.1234567}`           => true
+  200, `{"edition": "mon", "id": "a", "score": 1`                    => true
 }
 
 // Returns what a request for a page, or for a score, fails with when it gets this reply.
