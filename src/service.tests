@@ -86,6 +86,16 @@ test retry_after_for {
   :too_large(200, :body)                        => none
 }
 
+// A body with no length, whose end is only marked by the connection closing.
+fn unmeasured(body: [u8]) -> web.SendResult {
+  :response(web.Response { status: 200, body, maybe_truncated: true })
+}
+
+test "a whole answer with a bad score isn't asked for again, even if it had no length" {
+  body = `{"edition": "mon", "total": 1, "offset": 0, "entries": [{"id": "a", "score": -1}]}`
+  expect retry_after_for(unmeasured(body)) is none
+}
+
 test "a page may have 16 MB, and an error's status counts whatever its size" {
   page = `{"edition": "mon", "total": 0, "offset": 0, "entries": []}`
   largest = page + " ".repeat((16 << 20) - page.size)
