@@ -1,3 +1,4 @@
+import json
 import ./reading { Entry }
 
 fn example() -> Service { at("https://ranks.example/quality", 30s) }
@@ -94,6 +95,17 @@ fn unmeasured(body: [u8]) -> web.SendResult {
 test "a whole answer with a bad score isn't asked for again, even if it had no length" {
   body = `{"edition": "mon", "total": 1, "offset": 0, "entries": [{"id": "a", "score": -1}]}`
   expect retry_after_for(unmeasured(body)) is none
+}
+
+test "an answer with no length is tried again wherever it's cut off, and never if it's whole" (
+  sample: json.Sample,
+  is_lookup: Bool,
+) {
+  body = `{"edition": "é", "id": "a", "entries": [{"score": ` + json.encode(sample.tree()) + "}]}"
+  for size in 0..=body.size {
+    trouble = trouble_with(unmeasured(body.bytes[..size]), is_lookup)
+    expect trouble.retry_after == if size < body.size { 0s } else { none }
+  }
 }
 
 test "a page may have 16 MB, and an error's status counts whatever its size" {
