@@ -18,7 +18,7 @@
 ## Other rules that a user would notice
 - Requests are made one at a time, since the answer to one may settle the list.
 - A try that fails counts as a request, even if it couldn't connect.
-- A timeout, a broken connection or a status of 408, 429 or 5xx is tried up to three times in a row, after 1 s and then 2 s. A longer Retry-After is obeyed up to a minute, and one above that ends the search. Any other failure ends it at once. A 4xx or 5xx is judged by its status and Retry-After, even if its body breaks off or is too large.
+- A timeout, a broken connection or a status of 408, 429 or 5xx is tried up to three times in a row, after 1 s and then 2 s. A longer Retry-After is obeyed up to a minute, and one above that ends the search. Any other failure ends it at once. A 4xx or 5xx is judged by its status and Retry-After, even if its body breaks off or is too large. An answer that has no length and isn't JSON counts as a broken connection.
 - If the last allowed request fails, the exit code is that of a failed service.
 - A service that contradicts itself within an edition ends the search, and none of its scores count toward the contenders.
 - A ranking whose weight is 0 is only read if suppliers that score 0 could be on the list.

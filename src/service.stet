@@ -52,8 +52,9 @@ fn Service.get<T: Json + Owned>(self, path: Url) -> T {
 
   // `decode` would read half a surrogate pair as U+FFFD, and two ids could then be taken for one.
   json.decode_strict<T>(response.body, ignores_unknown_names: true) catch e {
-    // A body that had no length may just have been cut off.
-    retry_after: Duration? = if response.maybe_truncated { 0s } else { none }
+    // A body that had no length may just have been cut off, unless it's a whole JSON value.
+    may_be_cut_off = response.maybe_truncated and e.cause is :not_json
+    retry_after: Duration? = if may_be_cut_off { 0s } else { none }
     fail Trouble { message: "its answer can't be read: {e}", retry_after }
   }
 }
