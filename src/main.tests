@@ -623,6 +623,17 @@ test "two suppliers whose ids aren't valid text aren't taken for one" with Peers
   })
 }
 
+test "a winner isn't shown under another supplier's id" with Peers = Rankings {} {
+  Peers.suppliers = [
+    Supplier { id: "acme\u{200e}", quality: 60, punctuality: 60 },
+    Supplier { id: "acme", quality: 5, punctuality: 5 },
+  ]
+
+  with_services(() => {
+    expect rows(best("--top 1")) == [["1", `"acme\u200e"`, "60"]]
+  })
+}
+
 test "a service can't put control characters on the terminal" with Peers = Rankings {} {
   with_services(() => {
     page =
