@@ -1,4 +1,6 @@
+import json
 import ./knowledge { Weights }
+import ./reading { Id, Page }
 import ./search { Spent }
 import ./standings { Billionths }
 
@@ -32,4 +34,56 @@ test "a long list is printed whole, to the last decimal place" {
 
   now = Standings { cutoff: 1, contenders: everyone, unseen_high: none }
   expect table_for(:open(now)) == everyone.map(each => "{each.id} 1.000000009 or more")
+}
+
+table Awkward | character: Char {
+  space       | ' '
+  quote       | '"'
+  backslash   | '\\'
+  newline     | '\n'
+  delete      | '\u{7f}'
+  no_break    | '\u{a0}'
+  zero_width  | '\u{200b}'
+  direction   | '\u{200e}'
+  filler      | '\u{3164}'
+  tag         | '\u{e0041}'
+}
+
+type Piece = letter | awkward(Awkward) | other(Char)
+
+// Returns the name that a reader would take this part of a line for.
+fn name_in(shown: Str) -> Text {
+  expect shown.chars.all(c => unicode.is_printable(c) and not unicode.is_default_ignorable(c))
+  name = shown.trim()
+  if name.starts_with(`"`) { json.decode<Text>(name) } else { name.cut_text("  ").0 }
+}
+
+test "any id or edition can be read back exactly from what's visible in the report" (
+  first: Piece,
+  rest: List<Piece>,
+) {
+  var spelled = ""
+  for piece in [first] + rest {
+    spelled.push_char(match piece {
+      :letter => 'a'
+      :awkward(kind) => kind.character
+      :other(character) => character
+    })
+  }
+
+  id: Id = spelled
+  goal = Goal { weights: Weights { quality: 1, punctuality: 0 }, places: 1, allowance: 0 }
+  var known = Knowledge.new(goal.weights)
+  known.quality.add_page(Page { edition: id, total: 0, offset: 0, entries: [] })
+  candidate = Candidate { id, low: 7, high: 7 }
+  (verdict, place): (knowledge.Verdict, Str) = each(
+    (:final([Winner { place: 1, candidate }]), "    1"),
+    (:open(Standings { cutoff: 7, contenders: [candidate], unseen_high: none }), ""),
+  )
+
+  whole = text(Outcome { verdict, known, spent: Spent {}, failure: none }, goal)
+  lines = whole.lines()
+  expect name_in(lines[3].trim_prefix(place).trim_suffix("7")) == id
+  expect name_in(lines[5].trim_prefix("Editions: quality").trim_suffix(", punctuality (unread)"))
+    == id
 }
