@@ -25,7 +25,7 @@ That takes 29 requests, where reading both rankings would take 200:
     Editions: quality 2027-01, punctuality week-1
     Requests: 29 of 500 (18 pages, 11 lookups)
 
-Suppliers with equal scores share a place, and all who tie for the last place are listed. A score is shown as a range, such as `91.2 to 94`, if the supplier's place was certain without it. A supplier that one ranking doesn't list scores 0 there.
+Suppliers with equal scores share a place, and all who tie for the last place are listed. A score is shown as a range, such as `91.2 to 94`, if the supplier's place was certain without it. A supplier that one ranking doesn't list scores 0 there. An id or an edition that could be misread, because of an invisible character, a stray space or an opening quote, is shown as a JSON string, such as `"acme\u200e"`.
 
 Add `--allowance 14`, and the requests run out first. It then says `Not final`, and lists each remaining contender with its bounds, and a last row if someone not yet seen could still win.
 

@@ -1,7 +1,6 @@
 // Puts a search's outcome into words.
-import printf
-import unicode
 import ./knowledge { Knowledge, Side }
+import ./layout
 import ./search { Goal, Outcome }
 import ./standings { Candidate, Standings, Total, Winner }
 
@@ -9,7 +8,7 @@ pub fn text(outcome: Outcome, goal: Goal) -> Text {
   claim result.starts_with(if outcome.verdict is :final(_) { "Final" } else { "Not final" })
 
   // The table has a row for everyone in the verdict, and no bound in it is rounded.
-  claim any unicode.format_table(rows, _) returned laid_out {
+  claim any layout.columns(rows, _) returned laid_out {
     result.contains(laid_out) and match outcome.verdict {
       :final(winners) => lists_winners(rows, winners)
       :open(now) => lists_contenders(rows, now)
@@ -18,8 +17,8 @@ pub fn text(outcome: Outcome, goal: Goal) -> Text {
 
   heading = heading_of(outcome, goal)
   listing = match outcome.verdict {
-    :final(winners) => unicode.format_table(winner_rows(winners), [:right])
-    :open(now) => unicode.format_table(contender_rows(now, outcome.known), [])
+    :final(winners) => layout.columns(winner_rows(winners), [:right])
+    :open(now) => layout.columns(contender_rows(now, outcome.known), [])
   }
 
   whole = heading + listing + footer_of(outcome, goal)
@@ -90,7 +89,7 @@ fn number(total: Total) -> Text {
 }
 
 fn edition_of(known: Knowledge, side: Side) -> Text {
-  printf.replace_control_chars(known.reading(side).edition else return "(unread)")
+  layout.legible(known.reading(side).edition else return "(unread)")
 }
 
 // ## Terms for claims

@@ -1,4 +1,5 @@
 import json
+import unicode
 import ./knowledge { Weights }
 import ./reading { Id, Page }
 import ./search { Spent }

@@ -1,0 +1,33 @@
+// Lays out text that came from a service, so that a reader can tell just what it says.
+import unicode { Align }
+
+// Returns a line for each row, with its cells in columns.
+pub fn columns(rows: [List<Text>], alignments: [Align]) -> Text {
+  unicode.format_table(rows.map(row => row.map(cell => legible(cell))), alignments)
+}
+
+// Returns the text as it is, or as a JSON string if a reader could otherwise take it for another.
+pub fn legible(text: Str) -> Text {
+  // Two spaces would look like the end of a column.
+  has_plain_spaces = text.trim() == text and not text.contains("  ")
+  if has_plain_spaces and text.chars.all(c => is_visible(c)) and not text.starts_with(`"`) {
+    return text
+  }
+
+  var quoted = `"`
+  for c in text.chars {
+    if c is '"' | '\\' {
+      quoted.add("\\{c}")
+    } else if is_visible(c) {
+      quoted.push_char(c)
+    } else {
+      for unit in "{c}".to_utf16() { quoted.add("\\u{Int(unit).hex(4)}") }
+    }
+  }
+
+  quoted + `"`
+}
+
+fn is_visible(c: Char) -> Bool {
+  unicode.is_printable(c) and not unicode.is_default_ignorable(c)
+}
