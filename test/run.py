@@ -149,6 +149,12 @@ server.rankings = {
 expect_hundreds_of_contenders(("0.667", "0.333"), 6)
 expect_final(("0.667", "0.333"), 50)
 
+# One very long id mustn't be paid for again in every other row.
+tied = services.Ranking({"x" * 100_000: 1} | {f"s{n}": 1 for n in range(500)}, "a", page_size=501)
+server.rankings = {"quality": tied, "punctuality": tied}
+size = len(start(("0.5", "0.5"), 2, subprocess.PIPE).stdout)
+assert 100_000 < size < 150_000, size
+
 # The worst case: the rankings are opposite, so everyone ties and nothing can be left unread.
 quality = {f"supplier-{n}": n for n in range(50_000)}
 punctuality = {supplier: 1_000_000 - score for supplier, score in quality.items()}
