@@ -23,4 +23,5 @@
 - A service that contradicts itself within an edition ends the search, and none of its scores count toward the contenders.
 - A ranking whose weight is 0 is only read if suppliers that score 0 could be on the list.
 - Tied suppliers are listed by the bytes of their ids. Contenders are listed by their lower bounds.
+- An id that's over 50 columns wide is shown in full, and sticks out of its column.
 - Until a ranking's first page has been read, contenders are shown with no upper bound.

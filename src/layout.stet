@@ -1,9 +1,32 @@
 // Lays out text that came from a service, so that a reader can tell just what it says.
 import unicode { Align }
 
-// Returns a line for each row, with its cells in columns.
+// A wider cell sticks out of its column, or one long id would be paid for again in every row.
+const widest_column = 50
+
+// Returns a line for each row, with its cells in columns. Those without an alignment go left.
 pub fn columns(rows: [List<Text>], alignments: [Align]) -> Text {
-  unicode.format_table(rows.map(row => row.map(cell => legible(cell))), alignments)
+  shown = rows.map(row => row.map(cell => legible(cell)))
+  var widths = List<Int>()
+  for row in shown {
+    widths.grow_to(row.size, 0)
+    for at, cell in row {
+      width = unicode.display_width(cell)
+      if width <= widest_column { widths[at] = max(widths[at], width) }
+    }
+  }
+
+  var lines = ""
+  for row in shown {
+    padded = List.filled_by(row.size, at => match alignments.get(at) else Align.left {
+      :left => unicode.pad_end(row[at], widths[at])
+      :right => unicode.pad_start(row[at], widths[at])
+    })
+
+    lines.add("{padded.join("  ").trim_end()}\n")
+  }
+
+  lines
 }
 
 // Returns the text as it is, or as a JSON string if a reader could otherwise take it for another.

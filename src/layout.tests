@@ -17,3 +17,9 @@ test "a table loses no cell, and its padding doesn't grow with its longest one" 
   expect laid_out.lines().map(line => line.words().map(word => Text(word))) == rows
   expect laid_out.count(" ") <= rows.size * 2 * 60
 }
+
+test "columns line up on the screen, apart from a cell that's too wide" {
+  long = "x".repeat(51)
+  expect columns([["1", "東京", "a"], ["10", "b", "c"], ["2", long, "d"]], [:right])
+    == " 1  東京  a\n10  b     c\n 2  {long}  d\n"
+}
