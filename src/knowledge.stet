@@ -72,7 +72,7 @@ fn Knowledge.seen(self) -> List<Id> {
 }
 
 fn Knowledge.field(self) -> Field {
-  claim @gives_bounds(result.candidates)
+  claim @gives_bounds(result.candidates) and @gives_unseen(result.unseen_high)
   claim every full: Editions {
     if @is_true_of(full) {
       result.is_true_of(full.everyone(), id => full.total(@weights, id))
@@ -88,11 +88,13 @@ fn Knowledge.field(self) -> Field {
 }
 
 pub fn Knowledge.verdict(self, places: Places) -> Verdict {
+  claim never panics
+  claim terminates
   claim every full: Editions {
     if @is_true_of(full) { result.is_right_for(full, @weights, places) }
   }
 
-  claim if result is :open(now) { not now.are_settled() and @gives_bounds(now.contenders) }
+  claim if result is :open(now) { @leaves_open(now, places) }
 
   field = @field()
   now = field.standings(places)
@@ -155,6 +157,27 @@ pub spec fn Knowledge.gives_bounds(self, candidates: [Candidate]) -> Bool {
   every each in candidates {
     @gives(each) and (@quality.paged.has(each.id) or @punctuality.paged.has(each.id))
   }
+}
+
+spec fn Knowledge.gives_unseen(self, unseen_high: Total?) -> Bool {
+  if unseen_high is some(high) {
+    not (@quality.is_complete() and @punctuality.is_complete())
+      and high.units
+        == @weights.quality.units * @quality.ceiling().units
+          + @weights.punctuality.units * @punctuality.ceiling().units
+  }
+}
+
+// True if the list isn't settled, though no bound is wider than the readings make it, and nobody is
+// kept in contention who has `places` contenders certainly ahead.
+pub spec fn Knowledge.leaves_open(self, now: Standings, places: Int) -> Bool {
+  @gives_bounds(now.contenders)
+    and @gives_unseen(now.unseen_high)
+    and standings.is_ordered(now.contenders)
+    and now.contenders.count(each => each.low > now.cutoff) < places
+    and (every each in now.contenders { each.high >= now.cutoff })
+    and (if now.unseen_high is some(high) { high >= now.cutoff })
+    and not now.are_settled()
 }
 
 pub spec fn Verdict.is_right_for(self, full: Editions, weights: Weights, places: Int) -> Bool {

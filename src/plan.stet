@@ -18,7 +18,9 @@ data Doubt {
 
 // The list must still be open.
 pub fn next_question(known: Knowledge, now: Standings, places: Places) -> Question {
-  proved require known.gives_bounds(now.contenders)
+  proved require known.leaves_open(now, places)
+  claim never panics
+  claim terminates
 
   // While any bound can still be narrowed, no request goes to a ranking that can't narrow one.
   claim known.can_narrow(result.side)

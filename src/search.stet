@@ -111,6 +111,7 @@ fn retry_delay(trouble: Trouble, failed_tries: Int) -> Duration? {
 
 // Makes one request, and adds its answer to what's known.
 fn Services.ask(self, question: Question, edit known: Knowledge) {
+  proved require question.lookup is none or known.reading(question.side).edition is not none
   claim web.Client.send.calls.size == 1 and web.Http.send.calls.size <= 1
 
   source = match question.side {

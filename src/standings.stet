@@ -32,6 +32,15 @@ pub fn Candidate.is_exact(self) -> Bool { @low == @high }
 
 // True if `self` is certain to be ahead of `other`, or certain to tie with it.
 pub fn Candidate.is_settled_above(self, other: Candidate) -> Bool {
+  // It's only false if the bounds leave room for two different outcomes.
+  claim result
+    == ((every mine in @low.units..=@high.units {
+      every theirs in other.low.units..=other.high.units { mine > theirs }
+    })
+      or every mine in @low.units..=@high.units {
+        every theirs in other.low.units..=other.high.units { mine == theirs }
+      })
+
   @low > other.high or (@is_exact() and other.is_exact() and @low == other.low)
 }
 
