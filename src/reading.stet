@@ -29,7 +29,7 @@ pub table Contradiction | message: Str {
 pub type Reading {
   pub readonly edition: Id? = none,  // This is none until the first page has been read.
   pub readonly total: Size = 0,
-  pub readonly page_count: Size = 0,
+  pub readonly page_count: Size = 0,          // This leaves out a page that had no entries.
   pub readonly top_scores: List<Score> = [],  // These are the pages' scores, in order.
   pub readonly paged: Map<Id, Score> = Map(),
   looked_up: Map<Id, Score> = Map(),
@@ -37,6 +37,7 @@ pub type Reading {
   // No score is held without the name of an edition.
   claim @edition is not none
     or (@top_scores.size == 0 and @paged.size == 0 and @looked_up.size == 0)
+  claim @page_count <= @top_scores.size
 
 pub fn Reading.new() -> Reading {
   claim result.is_unread()
@@ -107,7 +108,6 @@ fn Reading.append(edit self, page: Page) {
 
   @edition = page.edition
   @total = page.total
-  @page_count += 1
   for entry in page.entries {
     if entry.score > @ceiling() { fail Contradiction.out_of_order }
     if @paged.has(entry.id) { fail Contradiction.repeated }
@@ -115,6 +115,7 @@ fn Reading.append(edit self, page: Page) {
     @top_scores.push(entry.score)
   }
 
+  if not page.entries.is_empty() { @page_count += 1 }
   if not @looked_up.all((id, score) => @fits_pages(id, score)) { fail Contradiction.lookup_differs }
 }
 

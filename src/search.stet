@@ -52,6 +52,7 @@ pub fn run(services: Services, goal: Goal) -> Outcome {
   }
 
   // It doesn't stop short without a reason.
+  claim never panics
   claim result.verdict is :final(_)
     or result.spent.total() == goal.allowance
     or result.failure is not none
