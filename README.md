@@ -61,20 +61,22 @@ These are proved of the whole search, under your weights and places, however it 
 
 These are proved whatever the services answer:
 
-- Before each request, the bounds from all that has been read are found to leave the list open.
+- Before each request, the bounds from all that has been read are found to leave the list open. Those bounds take a missing score to be anything from 0 to its ranking's ceiling, and are no wider.
+- The function that chooses each request never picks a known score or a ranking that has been read to its end. Nor does it pick a ranking whose weight or ceiling is 0, while the other could still narrow a bound.
+- The search never panics, and judging the list and choosing a request always end.
 - No more requests are made than the allowance, and the search counts every try. It only stops with the list open if the allowance is spent or it reports a failed service.
 - Adding an answer from another edition, or one that's found to be a contradiction, empties what was read of that ranking. Any other that's added is kept under its edition's name, and honest answers are never taken for a contradiction.
 - No request follows a failure that's judged lasting, or one that's found to ask for a wait of over a minute.
 - The report begins with `Final` just when the list is final. Its table is given a row for each winner or contender, and the row for those not yet seen when there's such a bound. No bound in those rows is rounded.
-- The command searches at most once, with the weights, places and allowance from its options, and the list that it prints is that search's report. It only exits with 0 after printing a final list, and with 1 after printing an open one with the allowance spent.
+- The command searches at most once, with the weights, places and allowance from its options, and the list that it prints is that search's report. Apart from `--help`, it only exits with 0 after printing a final list, and with 1 after printing an open one with the allowance spent.
 
-The proofs start from the options and the answers once they've been parsed, and stop at the rows of the table. They don't say that a run ends or that it never panics, and they rely on the claims of Stet's libraries.
+The proofs start from the options and the answers once they've been parsed, and stop at the rows of the table. They don't say that a whole run ends or that printing the report never panics, and they rely on the claims of Stet's libraries.
 
 These are only tested, against a model that reads everything, fake services that fail and change editions, and real sockets:
 
 - Accepting valid options, sending each request to the right URL, reading the JSON, and that no usable answer is thrown away.
-- Laying out the table, showing upper bounds once there are any, the lines that give the editions and the requests, and the other exit codes.
-- That the bounds are as narrow as the answers allow, and the test for "settled" isn't too strict. Generated searches are stopped at every request, and each report has to match a model of what had been answered by then.
+- Laying out the table so that each id can be read back exactly, showing upper bounds once there are any, the lines that give the editions and the requests, and the other exit codes.
+- That a ranking's ceiling is no higher than the last score on its pages, or 0 after the last page. Generated searches are stopped at every request, and each report has to match a model of what had been answered by then.
 - Retries: which statuses and failures may pass, reading Retry-After, counting the tries in a row, and really waiting. Only the function that chooses each wait is proved.
-- Noticing a service that contradicts itself. One that's wrong without contradicting what was read can't be noticed.
-- The choice between a page and a lookup, which is an estimate, and can cost requests but not change the list. On 21 mixes of data and weights, it spends at most two more than the better of only paging and always looking up, and often far fewer.
+- Noticing a service that contradicts itself. One that's wrong without contradicting what was read can't be noticed, and lookups aren't counted against its total.
+- The choice between a page and a lookup, which is an estimate, and can cost requests but not change the list. On 21 mixes of data and weights, it spends at most two more than the better of only paging and always looking up, and often far fewer. Where most of a ranking is tied above 0, it can spend several times as many.
