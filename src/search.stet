@@ -74,6 +74,12 @@ pub fn run(services: Services, goal: Goal) -> Outcome {
       }
     }
 
+    // A failure that isn't worth another try is noted, and then ends the search.
+    invariant failure is not none
+      or every Services.ask(_, _, _) failed trouble {
+        trouble.retry_after is some(least) and least <= 60s
+      }
+
     verdict = known.verdict(goal.places)
     :open(now) = verdict else return Outcome { verdict, known, spent, failure }
     if spent.total() == goal.allowance or failure is not none {
