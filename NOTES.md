@@ -1,13 +1,8 @@
 # Notes
 
 ## Open questions about the spec
-- **What do the two services look like?** SPEC.md gives no API, so README.md defines a small one. Only src/service.stet would change for another.
-- **What does "including ties" ask for?** We take it that suppliers with equal combined scores share a place, and that everyone tied for tenth is listed, so a list can be longer than ten.
-- **Are the scores part of "the list"?** We take the list to be its suppliers, their order and their ties. No request is spent just to learn a winner's exact score, so a score may be shown as a range.
-- **What about a supplier that only one service ranks?** It scores 0 in the other ranking, and can still win.
-- **What does a request cost?** A page and a lookup each cost one request.
-- **Will most of a ranking often be tied?** The plan guesses that unread scores keep falling, so it pages through a long tie where lookups might have ended the search. With 5,000 suppliers all tied on quality, it takes 40 requests where about 13 would do. Trying lookups first would mend that, but can double the cost for a five-star ranking.
-- **Should a ranking's total count toward "nothing unread could change the answer"?** We take the bounds to come from scores alone. So if lookups happen to find every entry that a ranking has left, it may still be asked again. That was only seen with pages of one entry. The alternative is to count those lookups, and call the ranking complete.
+- **May two runs that overlap both pay for an answer?** We take "never pay twice" to cover what was saved when a run began. Runs don't wait for each other, and each one's answers are merged into the file. The alternative is to make a second run wait until the first has ended.
+- **Does the limit of 16 MB apply to a saved page?** We take it not to. The file may spell a page in more bytes than its service did, and a run must never leave a file that the next one refuses.
 
 ## Rules that must always hold
 1. A list that's called final is the one I'd get by reading both rankings in full: the same suppliers, in the same places, with the same ties.
@@ -16,8 +11,22 @@
 4. No more requests are made than I allowed, and the count that I'm shown is the number that were made.
 5. If the list isn't final, I'm told so, and nobody who could still win is left out without a warning.
 6. A supplier's real combined score is always within the bounds that I'm shown.
+7. I never pay twice: apart from the checks, a saved answer isn't asked for again. With `--as-saved`, the same weights and places, and services that neither change nor fail, a search split over several runs makes exactly the requests that one run would.
+8. Rules 1 to 6 hold for saved answers as for fresh ones.
+9. Without `--as-saved`, a saved ranking counts for nothing until its service's first page has confirmed its edition.
+10. Each usable answer is saved before the next request or the report, and no request follows a save that failed.
+11. Runs that are killed, fail or overlap never leave a file that the next run refuses. A killed run loses at most its last request.
+12. A file that's refused is left untouched, and a run that changes nothing writes nothing.
+13. The file never holds a URL, which may have my key in it.
 
 ## Other rules that a user would notice
+- The services have the API that README.md defines.
+- Suppliers with equal combined scores share a place, and everyone tied for the last place is listed, so a list can be longer than asked.
+- The list is its suppliers, their order and their ties. No request is spent just to learn a winner's exact score, so a score may be shown as a range.
+- A supplier that only one service ranks scores 0 in the other ranking, and can still win.
+- A page and a lookup each cost one request.
+- The plan guesses that unread scores keep falling, so it pages through a long tie where lookups might have ended the search. With 5,000 suppliers all tied on quality, it takes 40 requests where about 13 would do.
+- The bounds come from scores alone, and lookups aren't counted against a ranking's total. So if they happen to find every entry that a ranking has left, it may still be asked again.
 - Requests are made one at a time, since the answer to one may settle the list.
 - A try that fails counts as a request, even if it couldn't connect.
 - A timeout, a broken connection or a status of 408, 429 or 5xx is tried up to three times in a row, after 1 s and then 2 s. A longer Retry-After is obeyed up to a minute, and one above that ends the search. Any other failure ends it at once. A 4xx or 5xx is judged by its status and Retry-After, even if its body breaks off or is too large. An answer that has no length and isn't JSON counts as a broken connection.
@@ -27,3 +36,9 @@
 - Tied suppliers are listed by the bytes of their ids. Contenders are listed by their lower bounds.
 - An id that's over 50 columns wide is shown in full, and sticks out of its column.
 - Until a ranking's first page has been read, contenders are shown with no upper bound.
+- A check has to match the saved total, and the saved entries in their order, ties included. If it goes further than the saved pages, the rest of it is saved as one more page.
+- A check that gets no usable answer leaves the saved ranking unchecked, and in the file.
+- A file is refused if it's empty, has a null or a name of its own beside the rankings or their three fields, has a ranking with no pages, or has two scores for one supplier. Other names inside an answer are ignored, and aren't saved.
+- A failed save gives exit code 4 even if the list is final or a service failed too. The answer that couldn't be saved still counts in that report.
+- When runs overlap, their answers from one edition are merged. If their editions differ or their answers disagree, the last to save that ranking wins. A run that drops a ranking leaves another edition of it in the file.
+- If the file becomes one that would be refused while a run is going, that run's next save fails and leaves it untouched.
