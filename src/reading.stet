@@ -17,6 +17,9 @@ pub data Page is Json { edition: Id, total: Size, offset: Size, entries: List<En
 // One supplier's score, which is 0 if the edition doesn't list it.
 pub data Lookup is Json { edition: Id, id: Id, score: Score }
 
+// One ranking's answers, with its pages in order from the top.
+pub data Answers { pages: List<Page> = [], lookups: List<Lookup> = [] }
+
 // The ways that a service's answers can show that they don't all come from one ranking.
 pub table Contradiction | message: Str {
   wrong_offset          | "a page doesn't start where it was asked to"
@@ -24,20 +27,26 @@ pub table Contradiction | message: Str {
   out_of_order          | "its scores aren't in descending order"
   repeated              | "it lists a supplier twice"
   lookup_differs        | "a score that was looked up doesn't fit its pages"
+  two_scores            | "it gives a supplier two scores"
+  mixed_editions        | "its answers are from more than one edition"
+  no_pages              | "it has no first page"
 }
 
 pub type Reading {
   pub readonly edition: Id? = none,  // This is none until the first page has been read.
   pub readonly total: Size = 0,
-  pub readonly page_count: Size = 0,          // This leaves out a page that had no entries.
-  pub readonly top_scores: List<Score> = [],  // These are the pages' scores, in order.
+  pub readonly top: List<Entry> = [],       // These are the pages' entries, in order.
+  pub readonly page_ends: List<Size> = [],  // This is the depth after each page.
   pub readonly paged: Map<Id, Score> = Map(),
   looked_up: Map<Id, Score> = Map(),
+
+  // How many of its answers an earlier run paid for.
+  pub readonly reused_pages: Size = 0,
+  pub readonly reused_lookups: Size = 0,
 }
   // No score is held without the name of an edition.
-  claim @edition is not none
-    or (@top_scores.size == 0 and @paged.size == 0 and @looked_up.size == 0)
-  claim @page_count <= @top_scores.size
+  claim @edition is not none or (@top.size == 0 and @paged.size == 0 and @looked_up.size == 0)
+  claim @page_ends.is_sorted() and every end in @page_ends { end <= @top.size }
 
 pub fn Reading.new() -> Reading {
   claim result.is_unread()
@@ -45,14 +54,45 @@ pub fn Reading.new() -> Reading {
   Reading {}
 }
 
+// Rebuilds a reading from an earlier run's answers. They're tested just as fresh ones are.
+pub fn Reading.of(answers: Answers) -> Reading {
+  edition = answers.pages.first()?.edition else fail Contradiction.no_pages
+  var read = Reading.new()
+  for page in answers.pages {
+    if page.edition != edition { fail Contradiction.mixed_editions }
+    read.add_page(page)
+  }
+
+  for lookup in answers.lookups {
+    if lookup.edition != edition { fail Contradiction.mixed_editions }
+    read.add_lookup(lookup)
+  }
+
+  read.reused_pages = answers.pages.size
+  read.reused_lookups = answers.lookups.size
+  read
+}
+
+// Returns the answers that were added. Each page keeps its size, which the plan goes by.
+pub fn Reading.answers(self) -> Answers {
+  edition = @edition else return Answers {}
+  var pages = List<Page>()
+  for at, end in @page_ends {
+    offset = if at == 0 { 0 } else { @page_ends[at - 1] }
+    pages.push(Page { edition, total: @total, offset, entries: @top[offset..end] })
+  }
+
+  Answers { pages, lookups: @looked_up.map((id, score) => Lookup { edition, id, score }) }
+}
+
 // Returns how many entries have been read from the top.
-pub fn Reading.depth(self) -> Size { @top_scores.size }
+pub fn Reading.depth(self) -> Size { @top.size }
 
 pub fn Reading.is_complete(self) -> Bool { @edition is not none and @depth() == @total }
 
 // Returns the highest score that a supplier can have if no page has shown it yet.
 pub fn Reading.ceiling(self) -> Score {
-  if @is_complete() { 0 } else { @top_scores.last() else max_score }
+  if @is_complete() { 0 } else { @top.last()?.score else max_score }
 }
 
 pub fn Reading.known_score(self, id: Id) -> Score? { @paged.get(id) else @looked_up.get(id) }
@@ -112,10 +152,10 @@ fn Reading.append(edit self, page: Page) {
     if entry.score > @ceiling() { fail Contradiction.out_of_order }
     if @paged.has(entry.id) { fail Contradiction.repeated }
     @paged[entry.id] = entry.score
-    @top_scores.push(entry.score)
+    @top.push(entry)
   }
 
-  if not page.entries.is_empty() { @page_count += 1 }
+  @page_ends.push(@depth())
   if not @looked_up.all((id, score) => @fits_pages(id, score)) { fail Contradiction.lookup_differs }
 }
 
@@ -139,6 +179,10 @@ pub fn Reading.add_lookup(edit self, lookup: Lookup) {
   var next = replace(edit self, Reading.new())
   if next.edition != lookup.edition { return }
   if not next.fits_pages(lookup.id, lookup.score) { fail Contradiction.lookup_differs }
+  if next.looked_up.get(lookup.id) is some(score) and score != lookup.score {
+    fail Contradiction.two_scores
+  }
+
   next.looked_up[lookup.id] = lookup.score
   self = next
 }
@@ -178,17 +222,17 @@ pub spec fn Page.is_from(self, ranking: [Entry], offset: Int) -> Bool {
 }
 
 pub spec fn Reading.is_unread(self) -> Bool {
-  @edition is none and @top_scores.size == 0 and @paged.size == 0 and @looked_up.size == 0
+  @edition is none and @top.size == 0 and @paged.size == 0 and @looked_up.size == 0
 }
 
 // True if everything in the reading was read from this ranking, and nothing was skipped.
 pub spec fn Reading.is_true_of(self, ranking: [Entry]) -> Bool {
   is_ranking(ranking)
     and (@edition is none or @total == ranking.size)
-    and @top_scores.size <= ranking.size
-    and (every i, score in @top_scores { score == ranking[i].score and @paged.has(ranking[i].id) })
+    and @top.size <= ranking.size
+    and (every i, entry in @top { entry == ranking[i] and @paged.has(ranking[i].id) })
     and (every id, score in @paged {
-      is_listed(ranking[..@top_scores.size], id) and score == score_in(ranking, id)
+      is_listed(ranking[..@top.size], id) and score == score_in(ranking, id)
     })
     and (every id, score in @looked_up { score == score_in(ranking, id) })
 }

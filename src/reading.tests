@@ -1,4 +1,4 @@
-import ./model { Drawn }
+import ./model { Drawn, Small }
 
 fn page_of(offset: Size, entries: [(Str, Score)], edition: Str = "mon", total: Size = 4) -> Page {
   Page { edition, total, offset, entries: entries.map(((id, score)) => Entry { id, score }) }
@@ -73,6 +73,68 @@ test "a lookup can't be above the pages that left it out" {
   var reading = first_two()
   expect reading.add_lookup(Lookup { edition: "mon", id: "c", score: 8 }) fails :lookup_differs
   expect reading == Reading.new()
+}
+
+fn lookup_of(id: Str, score: Score, edition: Str = "mon") -> Lookup {
+  Lookup { edition, id, score }
+}
+
+test "a reading gives back its answers, and can be rebuilt from them" {
+  var reading = first_two()
+  reading.add_lookup(lookup_of("d", 2))
+  reading.add_page(page_of(2, [("c", 3)]))
+  answers = reading.answers()
+  expect answers.pages == [page_of(0, [("a", 9), ("b", 7.5)]), page_of(2, [("c", 3)])]
+  expect answers.lookups == [lookup_of("d", 2)]
+  expect Reading.of(answers) == Reading { ..reading, reused_pages: 2, reused_lookups: 1 }
+}
+
+test "an empty ranking's one page is an answer too" {
+  answers = Answers { pages: [page_of(0, [], total: 0)] }
+  expect Reading.of(answers).answers() == answers
+}
+
+fn flaw_in(pages: [Page], lookups: [Lookup]) -> Contradiction? {
+  _ = Reading.of(Answers { pages, lookups }) catch e { return e }
+  none
+}
+
+test flaw_in {
+  [page_of(0, [("a", 9)])], [lookup_of("a", 9), lookup_of("b", 1), lookup_of("b", 1)] => none
+  [page_of(0, [("a", 9)])], [lookup_of("b", 1), lookup_of("b", 2)] => :two_scores
+  [page_of(0, [("a", 9)])], [lookup_of("b", 10)]              => :lookup_differs
+  [page_of(0, [("a", 9)])], [lookup_of("b", 1, "tue")]        => :mixed_editions
+  [page_of(0, [("a", 9)]), page_of(1, [("b", 1)], "tue")], [] => :mixed_editions
+  [page_of(0, [("a", 9)]), page_of(0, [("a", 9)])], []        => :wrong_offset
+  [page_of(1, [("b", 1)])], []                                => :wrong_offset
+  [], [lookup_of("b", 1)]                                     => :no_pages
+}
+
+// An answer from a service that needn't be honest. Each entry is an id's number and a score.
+type AnyAnswer = page(List<(Small, Small)>) | lookup(Small, Small)
+
+test "whatever answers were accepted, in whatever order, they're accepted again" (
+  total: Small,
+  steps: List<AnyAnswer>,
+) {
+  var reading = Reading.new()
+  for step in steps {
+    {
+      match step {
+        :page(drawn) => {
+          entries =
+            drawn.first_items(2).map(((n, score)) => Entry { id: "s{n}", score: Millionths(score) })
+          reading.add_page(Page { edition: "mon", total, offset: reading.depth(), entries })
+        }
+        :lookup(n, score) => reading.add_lookup(lookup_of("s{n}", Millionths(score)))
+      }
+    } catch _ {}
+
+    if reading.edition is not none {
+      expect Reading { ..Reading.of(reading.answers()), reused_pages: 0, reused_lookups: 0 }
+        == reading
+    }
+  }
 }
 
 type Offset = Int where 0 <= it <= 9

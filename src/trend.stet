@@ -17,22 +17,22 @@ pub fn of(read: Reading, weight: Weight) -> Trend {
     return Trend { pages_left: 0.0, fall_per_page: 0.0, flat_pages: 0.0 }
   }
 
-  scores = read.top_scores[..]
-  last = scores.size - 1
-  page_size = F64(scores.size) / F64(read.page_count)
-  pages_left = (F64(read.total - scores.size) / page_size).ceil()
+  top = read.top[..]
+  last = top.size - 1
+  page_size = F64(top.size) / F64(read.page_ends.size)
+  pages_left = (F64(read.total - top.size) / page_size).ceil()
 
   // Scores often drop fastest at the very top, so the later half is the better guide. If that's
   // all tied, all we know is that the ceiling is 0 after the last page.
   from = last / 2
-  fall = if scores[from] > scores[last] {
-    F64(scores[from] - scores[last]) / F64(last - from) * page_size
+  fall = if top[from].score > top[last].score {
+    F64(top[from].score - top[last].score) / F64(last - from) * page_size
   } else {
-    F64(scores[last]) / pages_left
+    F64(top[last].score) / pages_left
   }
 
   // A run of ties is taken to be half over.
-  tied = last - scores.partition_point(score => score > scores[last])
+  tied = last - top.partition_point(entry => entry.score > top[last].score)
   Trend { pages_left, fall_per_page: fall * F64(weight), flat_pages: F64(tied) / page_size }
 }
 
