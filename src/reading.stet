@@ -28,6 +28,7 @@ pub table Contradiction | message: Str {
   repeated              | "it lists a supplier twice"
   lookup_differs        | "a score that was looked up doesn't fit its pages"
   two_scores            | "it gives a supplier two scores"
+  page_differs          | "a page doesn't match the ones that were saved"
   mixed_editions        | "its answers are from more than one edition"
   no_pages              | "it has no first page"
 }
@@ -157,6 +158,32 @@ fn Reading.append(edit self, page: Page) {
 
   @page_ends.push(@depth())
   if not @looked_up.all((id, score) => @fits_pages(id, score)) { fail Contradiction.lookup_differs }
+}
+
+// Returns what counts of a saved reading, now that its service has given its first page. If that's
+// from another edition, it starts the ranking anew.
+pub fn Reading.checked_by(take self, first: Page) -> Reading {
+  if first.offset != 0 { fail Contradiction.wrong_offset }
+  var checked = if @edition == first.edition { self } else { Reading.new() }
+  if checked.edition is none { checked.append(first) } else { checked.append_rest_of(first) }
+  checked
+}
+
+// Adds whatever this page has beyond the entries that were read. It has to match them up to there.
+fn Reading.append_rest_of(edit self, page: Page) {
+  if page.offset > @depth() { fail Contradiction.wrong_offset }
+  if page.total != @total or (page.entries.is_empty() and page.offset < @total) {
+    fail Contradiction.wrong_total
+  }
+
+  repeated = min(page.entries.size, @depth() - page.offset)
+  if page.entries[..repeated] != @top[page.offset..page.offset + repeated] {
+    fail Contradiction.page_differs
+  }
+
+  if repeated < page.entries.size {
+    @append(Page { ..page, offset: @depth(), entries: page.entries[repeated..] })
+  }
 }
 
 // Adds a score that was looked up. One of another edition, or one that can't be right, empties the

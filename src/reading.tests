@@ -110,6 +110,53 @@ test flaw_in {
   [], [lookup_of("b", 1)]                                     => :no_pages
 }
 
+fn saved_three() -> Reading {
+  pages = [page_of(0, [("a", 9), ("b", 7)]), page_of(2, [("c", 7)])]
+  Reading.of(Answers { pages, lookups: [lookup_of("d", 2)] })
+}
+
+test "a check of any size within the saved pages leaves them as they are" {
+  entries: [(Str, Score)] = [("a", 9), ("b", 7), ("c", 7)]
+  expect saved_three().checked_by(page_of(0, entries[..each(1..=3)])) == saved_three()
+}
+
+test "a check that goes further than the saved pages adds just the rest" {
+  checked = saved_three().checked_by(page_of(0, [("a", 9), ("b", 7), ("c", 7), ("d", 2)]))
+  expect checked.answers().pages == saved_three().answers().pages + [page_of(3, [("d", 2)])]
+  expect checked.is_complete() and checked.reused_pages == 2 and checked.reused_lookups == 1
+}
+
+test "a check from another edition starts the ranking anew" {
+  first = page_of(0, [("z", 1)], "tue")
+  checked = saved_three().checked_by(first)
+  expect checked.answers() == Answers { pages: [first] }
+  expect checked.reused_pages == 0 and checked.reused_lookups == 0
+}
+
+test "an empty ranking passes its check" {
+  first = page_of(0, [], total: 0)
+  saved = Reading.of(Answers { pages: [first] })
+  expect saved.checked_by(first) == saved
+}
+
+fn refusal_of_check(first: Page) -> Contradiction? {
+  _ = saved_three().checked_by(first) catch e { return e }
+  none
+}
+
+test refusal_of_check {
+  page_of(1, [("b", 7)])                               => :wrong_offset
+  page_of(0, [("a", 9)], total: 5)                     => :wrong_total
+  page_of(0, [])                                       => :wrong_total
+  page_of(0, [("a", 8)])                               => :page_differs
+  page_of(0, [("z", 9)])                               => :page_differs
+  page_of(0, [("a", 9), ("c", 7)])                     => :page_differs
+  page_of(0, [("a", 9), ("b", 7), ("c", 6)])           => :page_differs
+  page_of(0, [("a", 9), ("b", 7), ("c", 7), ("d", 3)]) => :lookup_differs
+  page_of(0, [("a", 9), ("b", 7), ("c", 7), ("a", 2)]) => :repeated
+  page_of(0, [("a", 1), ("b", 7)], "tue")              => :out_of_order
+}
+
 // An answer from a service that needn't be honest. Each entry is an id's number and a score.
 type AnyAnswer = page(List<(Small, Small)>) | lookup(Small, Small)
 
