@@ -11,6 +11,9 @@ pub data Weights { quality: Weight, punctuality: Weight }
 
 pub data Knowledge { weights: Weights, quality: Reading, punctuality: Reading }
 
+// What was saved of each ranking, which no weights go with.
+pub data Readings { quality: Reading, punctuality: Reading }
+
 pub type Verdict = final(List<Winner>) | open(Standings)
 
 pub fn Weights.of(self, side: Side) -> Weight {
@@ -22,6 +25,10 @@ pub fn Weights.of(self, side: Side) -> Weight {
 
 pub fn Weights.combine(self, quality: Score, punctuality: Score) -> Total {
   Billionths.units(@quality.units * quality.units + @punctuality.units * punctuality.units)
+}
+
+pub fn Readings.new() -> Readings {
+  Readings { quality: Reading.new(), punctuality: Reading.new() }
 }
 
 pub fn Knowledge.new(weights: Weights) -> Knowledge {
