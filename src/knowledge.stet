@@ -31,6 +31,13 @@ pub fn Readings.new() -> Readings {
   Readings { quality: Reading.new(), punctuality: Reading.new() }
 }
 
+pub fn Readings.of(self, side: Side) -> edit Reading {
+  match side {
+    :quality => @quality
+    :punctuality => @punctuality
+  }
+}
+
 pub fn Knowledge.new(weights: Weights) -> Knowledge {
   Knowledge { weights, quality: Reading.new(), punctuality: Reading.new() }
 }

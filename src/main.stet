@@ -10,7 +10,9 @@ import system
 import web { Http }
 import ./knowledge { Weight, Weights }
 import ./report
-import ./search { Goal, Services }
+import ./saved_file { SavedFile }
+import ./saved_form { Hashes }
+import ./search { Goal, Reuse, Services }
 import ./service
 import ./standings { Places }
 
@@ -23,18 +25,22 @@ data Options {
   top: Places = 10,                  // how many places the list has
   allowance: Size = 500,             // the most requests to make
   timeout: Duration = 30s,           // how long to wait for each answer
+  saved: cli.File?,                  // the file that keeps answers between runs
+  as_saved: Bool,                    // use the saved answers without checking their editions
 }
   where quality_weight > 0 or punctuality_weight > 0, "the weights can't both be 0",
-    timeout > 0s, "--timeout must be more than 0"
+    timeout > 0s, "--timeout must be more than 0",
+    saved is not none or not as_saved, "--as-saved needs --saved"
 
 Options is cli.Cli {
-  quality as "--quality URL", punctuality as "--punctuality URL"
+  quality as "--quality URL", punctuality as "--punctuality URL", saved as "--saved FILE"
 }
 
 table Exit        | code: u8 {
   final           | 0
   out_of_requests | 1
   bad_option      | 2
+  file_refused    | 2
   service_failed  | 3
   output_lost     | 4
 }
@@ -58,7 +64,7 @@ fn main() -> u8 {
   // There's one search, for what the buyer asked, and no other way to make a request.
   claim search.run.calls.size <= 1
   claim never uses network except [search.run]
-  claim before search.run(_, goal) {
+  claim before search.run(_, goal, _) {
     any cli.read<Options>(_, _, _, _, _) returned options {
       goal.weights.quality == options.quality_weight
         and goal.weights.punctuality == options.punctuality_weight
@@ -69,7 +75,7 @@ fn main() -> u8 {
 
   // What's printed is the report of that search.
   claim before io.write_stdout(printed) {
-    any search.run(_, goal) returned outcome {
+    any search.run(_, goal, _) returned outcome {
       any report.text(reported, reported_goal) returned words {
         identical(reported, outcome) and reported_goal == goal and printed == words.bytes
       }
@@ -78,13 +84,13 @@ fn main() -> u8 {
 
   // It only exits with 0 once it has printed a final list.
   claim if result == 0 {
-    (any search.run(_, _) returned outcome { outcome.verdict is :final(_) })
+    (any search.run(_, _, _) returned outcome { outcome.verdict is :final(_) })
       and io.write_stdout returned _
   }
 
   // And with 1 once it has printed the contenders that were left when the allowance ran out.
   claim if result == 1 {
-    (any search.run(_, goal) returned outcome {
+    (any search.run(_, goal, _) returned outcome {
       outcome.verdict is :open(_) and outcome.spent.total() == goal.allowance
     }) and io.write_stdout returned _
   }
@@ -94,10 +100,20 @@ fn main() -> u8 {
     return complain(:bad_option, "--quality and --punctuality must each be an http or https URL")
   }
 
-  weights = Weights { quality: options.quality_weight, punctuality: options.punctuality_weight }
-  goal = Goal { weights, places: options.top, allowance: options.allowance }
+  var file: SavedFile? = none, reuse = Reuse.nothing
+  if options.saved is some(name) {
+    hashes = Hashes.of(options.quality.text(), options.punctuality.text())
+    file = saved_file.open(name.path(), hashes) catch flaw {
+      return complain(:file_refused, "{name.text()} can't be used: {flaw.message}")
+    }
 
-  outcome = with Http = client.new_pool(quiet: true) { search.run(services, goal) }
+    reuse = if options.as_saved { :as_saved } else { :once_checked }
+  }
+
+  weights = Weights { quality: options.quality_weight, punctuality: options.punctuality_weight }
+  goal = Goal { weights, places: options.top, allowance: options.allowance, reuse }
+
+  outcome = with Http = client.new_pool(quiet: true) { search.run(services, goal, file) }
   io.write_stdout(report.text(outcome, goal)) catch e {
     return complain(:output_lost, "the output is incomplete: {e.text()}")
   }

@@ -1,8 +1,8 @@
 // These tests run the real main against two fake services, on a simulated network and clock.
 import json
 import server/scenarios {
-  Behavior, CommandResult, FakeResponse, PeerRequest, Peers, checkpoint, peer_address, run_command,
-  set_peer, set_peer_behavior,
+  Behavior, CommandResult, FakeResponse, PeerRequest, Peers, checkpoint, main_host, peer_address,
+  read_file, run_command, set_peer, set_peer_behavior, write_file,
 }
 import ./knowledge { Thousandths }
 import ./model { Bounds, Drawn, Small, Supplier, Told }
@@ -660,5 +660,156 @@ test "bad options are refused before any request" with Peers = Rankings {} {
 
     expect run_command("--quality ftp://a --punctuality b").exit_code == 2
     expect Peers.requests == 0
+  })
+}
+
+// ## Going on from a file while the services are down
+
+const closed_ports: Str =
+  "--quality http://127.0.0.1:9/quality --punctuality http://127.0.0.1:9/punctuality"
+
+const read_earlier: Str = """
+  \{"quality": \{
+    "service": "88eddcd906c1eeb2d190e669c950c31b483282d6ddb097049d396f8d085af063",
+    "pages": [
+      \{"edition": "2027-01", "total": 6, "offset": 0,
+        "entries": [\{"id": "acme", "score": 90}, \{"id": "bolt", "score": 80}]},
+      \{"edition": "2027-01", "total": 6, "offset": 2, "entries": [\{"id": "cogs", "score": 70}]}
+    ],
+    "lookups": []
+  }, "punctuality": \{
+    "service": "a47f08328790ae0baf294d1c2b2fca55d7a92f9b51977f1efa97d938dccab047",
+    "pages": [
+      \{"edition": "week-1", "total": 6, "offset": 0, "entries": [
+        \{"id": "bolt", "score": 95}, \{"id": "cogs", "score": 90}, \{"id": "echo", "score": 60}
+      ]}
+    ],
+    "lookups": [\{"edition": "week-1", "id": "acme", "score": 50}]
+  }}
+  """
+
+// Runs the command on a file that has these contents, or is missing, and expects it to stay so.
+fn offline(options: Str, contents: Str? = read_earlier, urls: Str = closed_ports) -> CommandResult {
+  if contents is some(text) { write_file("read.json", text) }
+  run = run_command("{urls} --saved read.json {options}")
+  expect read_file("read.json") == contents
+  run
+}
+
+test "a list that the saved answers settle costs nothing, whatever its weights" {
+  with_services(() => {
+    even = """
+      Final: the best 2, with ties.
+
+      place  supplier  score
+          1  bolt      87.5
+          2  cogs      80
+
+      Editions: quality 2027-01, punctuality week-1
+      Requests: 0 of 500 (0 pages, 0 lookups)
+      Reused: 3 pages, 1 lookup (editions not checked)
+
+      """
+    expect offline("--as-saved --top 2") == CommandResult { stdout: even }
+
+    uneven = """
+      Final: the best 2, with ties.
+
+      place  supplier  score
+          1  acme      86
+          2  bolt      81.5
+
+      Editions: quality 2027-01, punctuality week-1
+      Requests: 0 of 500 (0 pages, 0 lookups)
+      Reused: 3 pages, 1 lookup (editions not checked)
+
+      """
+    expect offline("--as-saved --top 2 --quality-weight 0.9 --punctuality-weight 0.1")
+      == CommandResult { stdout: uneven }
+  })
+}
+
+test "saved answers that leave the list open give its contenders" {
+  with_services(() => {
+    expected = """
+      Not final: the allowance ran out. These could be among the best 4.
+
+      contender              score
+      bolt                   87.5
+      cogs                   80
+      acme                   70
+      echo                   30 to 65
+      (anyone not yet seen)  up to 65
+
+      Editions: quality 2027-01, punctuality week-1
+      Requests: 0 of 0 (0 pages, 0 lookups)
+      Reused: 3 pages, 1 lookup (editions not checked)
+
+      """
+    expect offline("--as-saved --top 4 --allowance 0")
+      == CommandResult { exit_code: 1, stdout: expected }
+  })
+}
+
+test "a saved ranking counts for nothing if its check fails, but stays in the file" {
+  with_services(() => {
+    expected = """
+      Not final: the quality service failed. These could be among the best 2.
+
+      contender              score
+      (anyone not yet seen)  any
+
+      Editions: quality (unread), punctuality (unread)
+      Requests: 1 of 1 (1 page, 0 lookups)
+      Reused: 0 pages, 0 lookups
+
+      """
+    run = offline("--top 2 --allowance 1")
+    expect run.exit_code == 3 and run.stdout == expected and run.stderr.contains("quality")
+  })
+}
+
+test "a missing file holds nothing, and isn't made for nothing" {
+  with_services(() => {
+    expected = """
+      Not final: the allowance ran out. These could be among the best 2.
+
+      contender              score
+      (anyone not yet seen)  any
+
+      Editions: quality (unread), punctuality (unread)
+      Requests: 0 of 0 (0 pages, 0 lookups)
+      Reused: 0 pages, 0 lookups
+
+      """
+    expect offline("--top 2 --allowance 0", none)
+      == CommandResult { exit_code: 1, stdout: expected }
+  })
+}
+
+fn refusal(reason: Str) -> CommandResult {
+  CommandResult { exit_code: 2, stderr: "best-ten: read.json can't be used: {reason}\n" }
+}
+
+test "a file that can't be used is refused, with its name and the reason" {
+  options = each("--top 2", "--as-saved --top 2")
+  with_services(() => {
+    swapped = "--quality http://127.0.0.1:9/punctuality --punctuality http://127.0.0.1:9/quality"
+    expect offline(options, urls: swapped)
+      == refusal("its quality ranking was saved from another URL")
+    expect offline(options, read_earlier.replace(`"week-1", "id"`, `"week-2", "id"`)) == refusal(
+      "its punctuality ranking can't be right: its answers are from more than one edition"
+    )
+
+    write_file("read.json", read_earlier)
+    main_host().edit_disk(disk => disk.denied = ["read.json"])
+    expect run_command("{closed_ports} --saved read.json {options}") == refusal("access is denied")
+  })
+}
+
+test "--as-saved needs a file" {
+  with_services(() => {
+    run = run_command("{closed_ports} --as-saved")
+    expect run.exit_code == 2 and run.stdout == "" and run.stderr.contains("needs --saved")
   })
 }

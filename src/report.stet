@@ -1,7 +1,7 @@
 // Puts a search's outcome into words.
 import ./knowledge { Knowledge, Side }
 import ./layout
-import ./search { Goal, Outcome }
+import ./search { Goal, Outcome, Reuse }
 import ./standings { Candidate, Standings, Total, Winner }
 
 pub fn text(outcome: Outcome, goal: Goal) -> Text {
@@ -40,8 +40,26 @@ fn heading_of(outcome: Outcome, goal: Goal) -> Text {
 fn footer_of(outcome: Outcome, goal: Goal) -> Text {
   editions = Side.all.map(side => "{side.name} {edition_of(outcome.known, side)}").join(", ")
   spent = outcome.spent
-  kinds = "{spent.pages.with_noun("page", "pages")}, {spent.lookups.with_noun("lookup", "lookups")}"
+  kinds = counts(spent.pages, spent.lookups)
   "\nEditions: {editions}\nRequests: {spent.total()} of {goal.allowance} ({kinds})\n"
+    + reuse_line(outcome.known, goal.reuse)
+}
+
+fn reuse_line(known: Knowledge, reuse: Reuse) -> Text {
+  reused = counts(
+    known.quality.reused_pages + known.punctuality.reused_pages,
+    known.quality.reused_lookups + known.punctuality.reused_lookups,
+  )
+
+  match reuse {
+    :nothing => ""
+    :once_checked => "Reused: {reused}\n"
+    :as_saved => "Reused: {reused} (editions not checked)\n"
+  }
+}
+
+fn counts(pages: Int, lookups: Int) -> Text {
+  "{pages.with_noun("page", "pages")}, {lookups.with_noun("lookup", "lookups")}"
 }
 
 fn winner_rows(winners: [Winner]) -> List<List<Text>> {

@@ -1,9 +1,10 @@
 // Asks the services until the list is settled, the allowance is spent or one of them fails.
 import tasks
 import web
-import ./knowledge { Editions, Knowledge, Side, Verdict, Weights }
+import ./knowledge { Editions, Knowledge, Readings, Side, Verdict, Weights }
 import ./plan { Question }
-import ./reading { Entry }
+import ./reading { Entry, Reading }
+import ./saved_file { SavedFile }
 import ./service { Service, Trouble }
 import ./standings { Places }
 
@@ -11,7 +12,10 @@ const max_tries = 3
 const longest_wait: Duration = 1m
 
 pub data Services { quality: Service, punctuality: Service }
-pub data Goal { weights: Weights, places: Places, allowance: Size }
+pub data Goal { weights: Weights, places: Places, allowance: Size, reuse: Reuse = :nothing }
+
+// When an earlier run's answers count.
+pub type Reuse = nothing | once_checked | as_saved
 
 // The requests that were made, including those that failed.
 pub data Spent { pages: Size = 0, lookups: Size = 0 }
@@ -23,7 +27,7 @@ pub data Outcome { verdict: Verdict, known: Knowledge, spent: Spent, failure: Fa
 
 pub fn Spent.total(self) -> Int { @pages + @lookups }
 
-pub fn run(services: Services, goal: Goal) -> Outcome {
+pub fn run(services: Services, goal: Goal, file: SavedFile?) -> Outcome {
   // However the search ends, its verdict is right for the buyer's weights and places, and for the
   // two editions that it names.
   claim every full: Editions {
@@ -41,12 +45,12 @@ pub fn run(services: Services, goal: Goal) -> Outcome {
   claim before web.Client.send(_, _, _) { last Knowledge.verdict returned :open(_) }
 
   // That's judged on all that has been read by then, and not on an earlier verdict.
-  claim before Services.ask(_, _, known) { known.verdict(goal.places) is :open(_) }
+  claim before Services.ask(_, _, known, _) { known.verdict(goal.places) is :open(_) }
   claim never uses network except [Services.ask]
 
   // No request follows a failure that won't pass, or one that asks for a wait of over a minute.
-  claim before Services.ask(_, _, _) {
-    every Services.ask(_, _, _) failed trouble {
+  claim before Services.ask(_, _, _, _) {
+    every Services.ask(_, _, _, _) failed trouble {
       trouble.retry_after is some(least) and least <= 60s
     }
   }
@@ -58,6 +62,12 @@ pub fn run(services: Services, goal: Goal) -> Outcome {
     or result.failure is not none
 
   var known = Knowledge.new(goal.weights), spent = Spent {}, failure: Failure? = none
+  var unchecked = file?.readings else Readings.new()
+  if goal.reuse is :as_saved {
+    swap(edit known.quality, edit unchecked.quality)
+    swap(edit known.punctuality, edit unchecked.punctuality)
+  }
+
   var failed_tries = 0
   loop {
     invariant web.Http.send.calls.size <= spent.total() <= goal.allowance
@@ -76,7 +86,7 @@ pub fn run(services: Services, goal: Goal) -> Outcome {
 
     // A failure that isn't worth another try is noted, and then ends the search.
     invariant failure is not none
-      or every Services.ask(_, _, _) failed trouble {
+      or every Services.ask(_, _, _, _) failed trouble {
         trouble.retry_after is some(least) and least <= 60s
       }
 
@@ -88,7 +98,7 @@ pub fn run(services: Services, goal: Goal) -> Outcome {
 
     question = plan.next_question(known, now, goal.places)
     if question.lookup is none { spent.pages += 1 } else { spent.lookups += 1 }
-    services.ask(question, edit known) catch trouble {
+    services.ask(question, edit known, edit unchecked) catch trouble {
       // Nothing was learned, so the plan will choose the same question again.
       failed_tries += 1
       if spent.total() < goal.allowance and retry_delay(trouble, failed_tries) is some(delay) {
@@ -116,8 +126,9 @@ fn retry_delay(trouble: Trouble, failed_tries: Int) -> Duration? {
   max(asked, 1s * failed_tries)
 }
 
-// Makes one request, and adds its answer to what's known.
-fn Services.ask(self, question: Question, edit known: Knowledge) {
+// Makes one request, and adds its answer to what's known. A ranking in `unchecked` is still unread
+// in `known`, so the request that checks it is the usual one for its first page.
+fn Services.ask(self, question: Question, edit known: Knowledge, edit unchecked: Readings) {
   proved require question.lookup is none or known.reading(question.side).edition is not none
   claim web.Client.send.calls.size == 1 and web.Http.send.calls.size <= 1
 
@@ -132,7 +143,9 @@ fn Services.ask(self, question: Question, edit known: Knowledge) {
       edition = read.edition else panic("a ranking's first page comes before its lookups")
       read.add_lookup(source.lookup(id, edition))
     } else {
-      read.add_page(source.page(read.depth(), read.edition))
+      page = source.page(read.depth(), read.edition)
+      saved = replace(edit unchecked.of(question.side), Reading.new())
+      if saved.edition is none { read.add_page(page) } else { read = saved.checked_by(page) }
     }
   } catch reading.Contradiction(found) {
     fail Trouble { message: found.message }
