@@ -43,6 +43,7 @@ table Exit        | code: u8 {
   file_refused    | 2
   service_failed  | 3
   output_lost     | 4
+  not_saved       | 4
 }
 
 type BadUrl {}
@@ -114,13 +115,18 @@ fn main() -> u8 {
   goal = Goal { weights, places: options.top, allowance: options.allowance, reuse }
 
   outcome = with Http = client.new_pool(quiet: true) { search.run(services, goal, file) }
+  var code = if outcome.verdict is :final(_) { Exit.final.code } else { Exit.out_of_requests.code }
   io.write_stdout(report.text(outcome, goal)) catch e {
-    return complain(:output_lost, "the output is incomplete: {e.text()}")
+    code = complain(:output_lost, "the output is incomplete: {e.text()}")
   }
 
-  if outcome.failure is some(failure) {
-    return complain(:service_failed, "the {failure.side.name} service: {failure.trouble.message}")
+  if code != Exit.output_lost.code and outcome.failure is some(failure) {
+    code = complain(:service_failed, "the {failure.side.name} service: {failure.trouble.message}")
   }
 
-  if outcome.verdict is :final(_) { Exit.final.code } else { Exit.out_of_requests.code }
+  if outcome.unsaved is some(flaw) and options.saved is some(name) {
+    code = complain(:not_saved, "{name.text()} couldn't be saved: {flaw.message}")
+  }
+
+  code
 }

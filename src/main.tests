@@ -1,12 +1,14 @@
 // These tests run the real main against two fake services, on a simulated network and clock.
-import json
+import codec
+import json { Json }
+import sha256
 import server/scenarios {
   Behavior, CommandResult, FakeResponse, PeerRequest, Peers, checkpoint, main_host, peer_address,
-  read_file, run_command, set_peer, set_peer_behavior, write_file,
+  read_file, remove_file, run_command, set_peer, set_peer_behavior, write_file,
 }
 import ./knowledge { Thousandths }
 import ./model { Bounds, Drawn, Small, Supplier, Told }
-import ./reading { Lookup, Millionths }
+import ./reading { Lookup, Millionths, Page }
 import ./standings { Billionths }
 
 with scenarios
@@ -28,6 +30,7 @@ shared type Rankings {
   dropped: Set<Int> = Set(),                // These requests, counted from 0, get no answer.
   refused: Map<Int, FakeResponse> = Map(),  // And these get the wrong one.
   arrivals: List<Moment> = [],
+  asked: List<Text> = [],
   told: [Told; 2] = [Told {}, Told {}],  // The first is the quality service's.
 }
 
@@ -39,6 +42,8 @@ Rankings is Peers {
     if @keeps_old_editions and request.query.get("edition") is some(asked) { edition = asked }
     @requests += 1
     @arrivals.push(request.at)
+    subject = request.query.get("id") else request.query["offset"]
+    @asked.push("{request.peer} {subject} {request.query.get("edition") else "any"}")
     if @refused.get(@requests - 1) is some(refusal) { return refusal }
     if @dropped.has(@requests - 1) { return FakeResponse { status: 0 } }
 
@@ -73,6 +78,7 @@ Rankings is Peers {
 fn Rankings.rewind(edit self) {
   @requests = 0
   @refused = Map()
+  @asked = []
   @told = [Told {}, Told {}]
 }
 
@@ -811,5 +817,164 @@ test "--as-saved needs a file" {
   with_services(() => {
     run = run_command("{closed_ports} --as-saved")
     expect run.exit_code == 2 and run.stdout == "" and run.stderr.contains("needs --saved")
+  })
+}
+
+// ## Saving, and going on
+
+// The file, as the ticket describes it.
+data SavedRanking is Json { service: Text, pages: List<Page>, lookups: List<Lookup> }
+data Saved is Json { quality: SavedRanking?, punctuality: SavedRanking? }
+
+fn saved() -> Saved { json.decode_strict<Saved>(read_file("read.json") else "\{}") }
+
+// Names each saved answer, with those of the quality service first.
+fn saved_answers() -> List<Text> {
+  var names = List<Text>()
+  for (peer, held) in [("quality", saved().quality), ("punctuality", saved().punctuality)] {
+    ranking = held else continue
+    expect ranking.service == codec.hex(sha256.sha256(peer_address(peer)))
+    names += ranking.pages.map(page => "{peer} {page.offset} {page.edition}")
+    names += ranking.lookups.map(lookup => "{peer} {lookup.id} {lookup.edition}")
+  }
+
+  names
+}
+
+fn saving(options: Str) -> CommandResult { best("--saved read.json {options}") }
+
+fn disk_changes() -> Int { main_host().edit_disk(disk => disk.changes_tried) }
+
+test "a second run only pays for its checks, and writes nothing"
+    with Peers = Rankings { suppliers: late_leaders() } {
+  with_services(() => {
+    first = saving("--top 2")
+    expect first.stdout == best("--top 2").stdout + "Reused: 0 pages, 0 lookups\n"
+    expect saved_answers() == [
+      "quality 0 e0",
+      "quality 2 e0",
+      "punctuality 0 e0",
+      "punctuality acme e0",
+      "punctuality bolt e0",
+    ]
+
+    Peers.rewind()
+    Peers.page_size = each(1, 2)
+    changes = disk_changes()
+    second = saving("--top 2")
+    expect second.exit_code == 0 and rows(second) == rows(first)
+    expect second.stdout.ends_with(
+      "Requests: 2 of 500 (2 pages, 0 lookups)\nReused: 3 pages, 2 lookups\n"
+    )
+    expect Peers.asked == ["quality 0 any", "punctuality 0 any"] and disk_changes() == changes
+  })
+}
+
+test "a ranking that this run doesn't use isn't checked, and stays in the file"
+    with Peers = Rankings { suppliers: six() } {
+  with_services(() => {
+    _ = saving("--top 2 --allowance 2")
+    run = saving("--top 3 --punctuality-weight 0")
+    expect run.exit_code == 0 and run.stdout.contains("quality e0, punctuality (unread)")
+    expect run.stdout.ends_with("(2 pages, 0 lookups)\nReused: 1 page, 0 lookups\n")
+    expect saved_answers() == ["quality 0 e0", "quality 2 e0", "punctuality 0 e0"]
+  })
+}
+
+test "a check that's longer than the saved pages is used and saved, with no entry paged twice"
+    with Peers = Rankings { suppliers: six() } {
+  with_services(() => {
+    _ = saving("--allowance 1")
+    Peers.page_size = 5
+    run = saving("--allowance 1")
+    expect run.stdout.contains("edge") and run.stdout.ends_with("Reused: 1 page, 0 lookups\n")
+    expect saved().quality is some(ranking)
+      and ranking.pages.map(page => (page.offset, page.entries.size)) == [(0, 2), (2, 3)]
+  })
+}
+
+test "a check that finds a new edition starts that ranking anew, even if the old one is kept"
+    with Peers = Rankings {
+      suppliers: six(),
+      revisions: [acme_slips(4)],
+      keeps_old_editions: true,
+    } {
+  with_services(() => {
+    _ = saving("--top 2")
+    run = saving("--top 2 --allowance 1")
+    expect run.stdout.contains("Editions: quality e1, punctuality (unread)")
+    expect not run.stdout.contains("acme") and run.stdout.ends_with("Reused: 0 pages, 0 lookups\n")
+    expect saved_answers().filter(name => name.starts_with("quality")) == ["quality 0 e1"]
+    expect saved().punctuality is not none
+    expect places_in(saving("--top 2")) == ["1 bolt", "1 cogs"]
+  })
+}
+
+test "a saved ranking that a later answer shows to be old is dropped from the file"
+    with Peers = Rankings { suppliers: six(), revisions: [acme_slips(2)] } {
+  with_services(() => {
+    _ = saving("--top 2 --allowance 2")
+    run = saving("--top 2 --as-saved --allowance 1")
+    expect Peers.asked[2..] == ["quality 2 e0"] and saved_answers() == ["punctuality 0 e0"]
+    expect run.stdout.contains("Editions: quality (unread), punctuality e0")
+    expect run.stdout.ends_with("Reused: 1 page, 0 lookups (editions not checked)\n")
+  })
+}
+
+test "a check that contradicts what's saved ends the search, and drops just that ranking"
+    with Peers = Rankings { suppliers: six() } {
+  with_services(() => {
+    _ = saving("--top 2 --allowance 2")
+    Peers.suppliers = acme_slips(0).suppliers
+    run = saving("--top 2")
+    expect run.exit_code == 3 and Peers.requests == 3 and saved_answers() == ["punctuality 0 e0"]
+    expect run.stderr.contains("the quality service: a page doesn't match the ones that were saved")
+    expect run.stdout.contains("quality (unread)") and run.stdout.ends_with("0 pages, 0 lookups\n")
+  })
+}
+
+test "a check that has to be tried again still brings in what's saved"
+    with Peers = Rankings { suppliers: late_leaders(), dropped: Set.of([5]) } {
+  with_services(() => {
+    _ = saving("--top 2")
+    expect saving("--top 2").stdout.ends_with("(3 pages, 0 lookups)\nReused: 3 pages, 2 lookups\n")
+  })
+}
+
+fn fill_disk() { main_host().edit_disk(disk => disk.free_bytes = 0) }
+
+test "if saving fails, it makes no more requests, and reports what it has"
+    with Peers = Rankings { suppliers: six() } {
+  with_services(() => {
+    _ = saving("--top 2 --allowance 1")
+    fill_disk()
+    run = saving("--top 2 --as-saved")
+    expect run.exit_code == 4 and Peers.requests == 2 and saved_answers() == ["quality 0 e0"]
+    expect run.stdout.starts_with("Not final: the file couldn't be saved. These could be among")
+    expect rows(run)[0] == ["acme", "92.5"]
+    expect run.stderr.starts_with("best-ten: read.json couldn't be saved: ")
+  })
+}
+
+test "a final list whose last answer couldn't be saved isn't a success"
+    with Peers = Rankings { suppliers: six() } {
+  with_services(() => {
+    fill_disk()
+    run = saving("--top 1 --punctuality-weight 0")
+    expect run.exit_code == 4
+      and run.stdout.starts_with("Final")
+      and rows(run) == [["1", "acme", "47.5"]]
+  })
+}
+
+test "if a contradiction can't be dropped from the file, it gives both reasons"
+    with Peers = Rankings { suppliers: six() } {
+  with_services(() => {
+    _ = saving("--allowance 2")
+    Peers.suppliers = acme_slips(0).suppliers
+    fill_disk()
+    run = saving("")
+    expect run.exit_code == 4 and run.stdout.starts_with("Not final: the file couldn't be saved.")
+    expect run.stderr.contains("the quality service") and run.stderr.contains("couldn't be saved")
   })
 }

@@ -28,7 +28,9 @@ pub fn text(outcome: Outcome, goal: Goal) -> Text {
 
 fn heading_of(outcome: Outcome, goal: Goal) -> Text {
   if outcome.verdict is :final(_) { return "Final: the best {goal.places}, with ties.\n\n" }
-  reason = if outcome.failure is some(failure) {
+  reason = if outcome.unsaved is not none {
+    "the file couldn't be saved"
+  } else if outcome.failure is some(failure) {
     "the {failure.side.name} service failed"
   } else {
     "the allowance ran out"

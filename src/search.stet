@@ -1,10 +1,11 @@
-// Asks the services until the list is settled, the allowance is spent or one of them fails.
+// Asks the services until the list is settled, the allowance is spent or something fails.
 import tasks
 import web
 import ./knowledge { Editions, Knowledge, Readings, Side, Verdict, Weights }
 import ./plan { Question }
 import ./reading { Entry, Reading }
 import ./saved_file { SavedFile }
+import ./saved_form { Flaw }
 import ./service { Service, Trouble }
 import ./standings { Places }
 
@@ -22,12 +23,18 @@ pub data Spent { pages: Size = 0, lookups: Size = 0 }
 
 pub data Failure { side: Side, trouble: Trouble }
 
-// `failure` is set if the search gave up on a service.
-pub data Outcome { verdict: Verdict, known: Knowledge, spent: Spent, failure: Failure? }
+// `failure` is set if the search gave up on a service, and `unsaved` if the file couldn't be saved.
+pub data Outcome {
+  verdict: Verdict,
+  known: Knowledge,
+  spent: Spent,
+  failure: Failure?,
+  unsaved: Flaw? = none,
+}
 
 pub fn Spent.total(self) -> Int { @pages + @lookups }
 
-pub fn run(services: Services, goal: Goal, file: SavedFile?) -> Outcome {
+pub fn run(services: Services, goal: Goal, take file: SavedFile?) -> Outcome {
   // However the search ends, its verdict is right for the buyer's weights and places, and for the
   // two editions that it names.
   claim every full: Editions {
@@ -60,6 +67,7 @@ pub fn run(services: Services, goal: Goal, file: SavedFile?) -> Outcome {
   claim result.verdict is :final(_)
     or result.spent.total() == goal.allowance
     or result.failure is not none
+    or result.unsaved is not none
 
   var known = Knowledge.new(goal.weights), spent = Spent {}, failure: Failure? = none
   var unchecked = file?.readings else Readings.new()
@@ -90,10 +98,15 @@ pub fn run(services: Services, goal: Goal, file: SavedFile?) -> Outcome {
         trouble.retry_after is some(least) and least <= 60s
       }
 
+    var unsaved: Flaw? = none
+    if edit file is some(kept) {
+      kept.save(all_held(known, unchecked)) catch flaw { unsaved = flaw }
+    }
+
     verdict = known.verdict(goal.places)
-    :open(now) = verdict else return Outcome { verdict, known, spent, failure }
-    if spent.total() == goal.allowance or failure is not none {
-      return Outcome { verdict, known, spent, failure }
+    :open(now) = verdict else return Outcome { verdict, known, spent, failure, unsaved }
+    if spent.total() == goal.allowance or failure is not none or unsaved is not none {
+      return Outcome { verdict, known, spent, failure, unsaved }
     }
 
     question = plan.next_question(known, now, goal.places)
@@ -110,6 +123,13 @@ pub fn run(services: Services, goal: Goal, file: SavedFile?) -> Outcome {
 
     failed_tries = 0
   }
+}
+
+// Returns what belongs in the file. A ranking that's still unchecked stays there.
+fn all_held(known: Knowledge, take unchecked: Readings) -> Readings {
+  if unchecked.quality.edition is none { unchecked.quality = known.quality }
+  if unchecked.punctuality.edition is none { unchecked.punctuality = known.punctuality }
+  unchecked
 }
 
 // Returns how long to wait before trying again, or none to give up.
