@@ -32,6 +32,9 @@ shared type Rankings {
   arrivals: List<Moment> = [],
   asked: List<Text> = [],
   told: [Told; 2] = [Told {}, Told {}],  // The first is the quality service's.
+  unchecked: [Told; 2] = [Told {}, Told {}],  // This is saved, but doesn't count yet.
+  earlier_requests: Size = 0,  // These were made before this run.
+  repeats: Size = 0,  // These asked for something that had been told, and still counted.
 }
 
 Rankings is Peers {
@@ -54,18 +57,22 @@ Rankings is Peers {
       @point,
     )
 
-    edit told = @told[if is_quality { 0 } else { 1 }]
+    side = if is_quality { 0 } else { 1 }
+    edit told = @told[side]
     match request.route {
       ["GET", "ranking"] => {
         offset = request.query["offset"].to_int() else panic("the offset is a number")
         page = model.page(entries, edition, offset, @page_size)
-        told = told.after_page(page)
+        if offset < told.top.size { @repeats += 1 }
+        held = replace(edit @unchecked[side], Told {})
+        told = if held.edition is none { told.after_page(page) } else { held.after_check(page) }
         FakeResponse { body: json.encode(page) }
       }
       ["GET", "score"] => {
         id = request.query["id"]
         score = entries.first_where(entry => entry.id == id)?.score else 0
         lookup = Lookup { edition, id, score }
+        if (told.top + told.looked_up).any(entry => entry.id == id) { @repeats += 1 }
         told = told.after_lookup(lookup)
         FakeResponse { body: json.encode(lookup) }
       }
@@ -80,6 +87,16 @@ fn Rankings.rewind(edit self) {
   @refused = Map()
   @asked = []
   @told = [Told {}, Told {}]
+}
+
+// Begins a run that has all that the earlier ones were told in its file.
+fn Rankings.go_on(edit self, as_saved: Bool) {
+  @earlier_requests = @requests
+  for side in 0..2 {
+    had = if @told[side].edition is none { @unchecked[side] } else { @told[side] }
+    held = Told { ..had, began_earlier: had.edition is not none }
+    (@told[side], @unchecked[side]) = if as_saved { (held, Told {}) } else { (Told {}, held) }
+  }
 }
 
 fn suppliers_in(edition: Str, first: [Supplier], revisions: [Revision]) -> List<Supplier> {
@@ -195,7 +212,8 @@ fn expect_all_that_was_told(run: CommandResult, weights: (Int, Int), places: Int
 
   editions =
     "quality {quality.edition else "(unread)"}, punctuality {punctuality.edition else "(unread)"}"
-  expect run.stdout.contains("Editions: {editions}\nRequests: {Peers.requests} of ")
+  requests = Peers.requests - Peers.earlier_requests
+  expect run.stdout.contains("Editions: {editions}\nRequests: {requests} of ")
 }
 
 // Runs to the final list. Then it stops at each request on the way, once for want of an allowance
@@ -976,5 +994,116 @@ test "if a contradiction can't be dropped from the file, it gives both reasons"
     run = saving("")
     expect run.exit_code == 4 and run.stdout.starts_with("Not final: the file couldn't be saved.")
     expect run.stderr.contains("the quality service") and run.stderr.contains("couldn't be saved")
+  })
+}
+
+// ## Many runs on one file
+
+test "a search that's split over several runs makes just the requests that one run would" (
+  drawn: List<Drawn>,
+  weights: (Small, Few),
+  places: Few,
+  page_size: Few,
+  allowances: List<Small>,
+) with Peers = Rankings { suppliers: model.suppliers_of(drawn.first_items(12)), page_size } {
+  options = "--quality-weight {weights.0} --punctuality-weight {weights.1} --top {places}"
+  with_services(() => expect_same_when_split(options, allowances.first_items(5)))
+}
+
+test "a search with pages and lookups can be split at every request"
+    with Peers = Rankings { suppliers: late_leaders() } {
+  with_services(() => expect_same_when_split("--top {each(2, 6)}", [1; 12]))
+}
+
+fn expect_same_when_split(options: Str, allowances: [Small]) {
+  whole = best(options)
+  asked = Peers.asked
+  Peers.rewind()
+  for allowance in allowances { _ = saving("{options} --as-saved --allowance {allowance}") }
+  last = saving("{options} --as-saved")
+  expect last.exit_code == 0 and rows(last) == rows(whole)
+  expect Peers.asked == asked and saved_answers().size == asked.size
+}
+
+data Visit { thirds: (Small, Small), places: Few, allowance: Early, as_saved: Bool, page_size: Few }
+
+// Makes one more run on the file, and expects its report and the file to match the model.
+fn check_visit(visit: Visit) {
+  weights = if visit.thirds == (0, 0) {
+    (500, 500)
+  } else {
+    (visit.thirds.0 * 333, visit.thirds.1 * 333)
+  }
+
+  options = "--top {visit.places} --allowance {visit.allowance}"
+    + " --quality-weight {Thousandths.units(weights.0)}"
+    + " --punctuality-weight {Thousandths.units(weights.1)}"
+
+  at_start = saved()
+  Peers.page_size = visit.page_size
+  Peers.go_on(visit.as_saved)
+  run = saving(if visit.as_saved { "{options} --as-saved" } else { options })
+  expect run.exit_code == 0 or Peers.requests - Peers.earlier_requests == visit.allowance
+  expect run.stderr == "" and Peers.repeats == 0
+  expect_no_harm(run, weights, visit.places)
+  expect_all_that_was_told(run, weights, visit.places)
+
+  var pages = 0, lookups = 0
+  for side, had in [at_start.quality, at_start.punctuality] {
+    if Peers.told[side].began_earlier and had is some(ranking) {
+      pages += ranking.pages.size
+      lookups += ranking.lookups.size
+    }
+  }
+
+  reused = "Reused: {pages.with_noun("page", "pages")}, {lookups.with_noun("lookup", "lookups")}"
+  expect run.stdout.ends_with(
+    if visit.as_saved { "{reused} (editions not checked)\n" } else { "{reused}\n" }
+  )
+
+  for side, has in [saved().quality, saved().punctuality] {
+    told = if Peers.told[side].edition is none { Peers.unchecked[side] } else { Peers.told[side] }
+    expect has?.pages[0].edition == told.edition
+    ranking = has else continue
+    expect ranking.pages.flat_map(page => page.entries) == told.top
+    expect ranking.lookups.map(each => (each.id, each.score))
+      == told.looked_up.map(each => (each.id, each.score))
+  }
+}
+
+test "whatever the runs ask and whenever editions change, the reports and the file match the model" (
+  drawn: List<Drawn>,
+  changes: List<(Bool, Early, List<Drawn>)>,
+  keeps_old_editions: Bool,
+  visits: List<Visit>,
+)
+    with Peers = Rankings {
+      suppliers: model.suppliers_of(drawn.first_items(12)),
+      keeps_old_editions,
+      point: 1.111111,
+    } {
+  for (is_quality, after, revised) in changes.first_items(3) {
+    Peers.revisions.push(Revision {
+      peer: if is_quality { "quality" } else { "punctuality" },
+      after: 2 * after,
+      suppliers: model.suppliers_of(revised.first_items(12)),
+    })
+  }
+
+  with_services(() => {
+    for visit in visits.first_items(5) { check_visit(visit) }
+  })
+}
+
+test "saved lookups are reused under other weights, until their edition changes"
+    with Peers = Rankings { suppliers: late_leaders() } {
+  Peers.revisions = [
+    Revision { peer: "punctuality", after: each(4, 6, 9, 99), suppliers: late_leaders() },
+  ]
+  as_saved = each(false, true)
+  with_services(() => {
+    for (thirds, places) in [((1, 1), 2), ((3, 1), 4), ((1, 1), 2)] {
+      check_visit(Visit { thirds, places, allowance: 9, as_saved, page_size: 2 })
+    }
   })
 }

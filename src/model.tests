@@ -61,12 +61,20 @@ pub data Told {
   is_complete: Bool = false,
   top: List<Entry> = [],
   looked_up: List<Entry> = [],
+  began_earlier: Bool = false,  // Some of it was told to an earlier run.
 }
 
 pub fn Told.after_page(self, answer: Page) -> Told {
   if @edition is not none and @edition != answer.edition { return Told {} }
   top = @top + answer.entries
   Told { ..self, edition: answer.edition, top, is_complete: top.size == answer.total }
+}
+
+// Returns what counts of a saved ranking once its first page has been asked for again.
+pub fn Told.after_check(self, answer: Page) -> Told {
+  if @edition != answer.edition { return Told {}.after_page(answer) }
+  top = if answer.entries.size > @top.size { answer.entries } else { @top }
+  Told { ..self, top, is_complete: top.size == answer.total }
 }
 
 pub fn Told.after_lookup(self, answer: Lookup) -> Told {
