@@ -2,6 +2,7 @@
 import codec
 import json { Json }
 import sha256
+import tasks
 import server/scenarios {
   Behavior, CommandResult, FakeResponse, PeerRequest, Peers, checkpoint, main_host, peer_address,
   read_file, remove_file, run_command, set_peer, set_peer_behavior, write_file,
@@ -1105,5 +1106,45 @@ test "saved lookups are reused under other weights, until their edition changes"
     for (thirds, places) in [((1, 1), 2), ((3, 1), 4), ((1, 1), 2)] {
       check_visit(Visit { thirds, places, allowance: 9, as_saved, page_size: 2 })
     }
+  })
+}
+
+// ## Runs that are killed, fail or overlap
+
+test "whatever fails, the next run accepts the file, and at most the last request is lost"
+    with Peers = Rankings { suppliers: late_leaders() } {
+  with_services(() => {
+    _ = simulate(() => saving("--top 2"))
+    answered = Set.of(Peers.asked).size
+    kept = saved_answers().size
+    expect answered - 1 <= kept <= answered
+
+    Peers.rewind()
+    run = saving("--top 2 --as-saved")
+    expect run.exit_code == 0 and places_in(run) == ["1 bolt", "2 acme"]
+    expect Peers.requests == 5 - kept
+  })
+}
+
+const rival_options: List<Text> = ["--top 2", "--top 3 --quality-weight 0.1", "--top 4 --as-saved"]
+
+test "runs that overlap all succeed, and every answer that any of them got is kept"
+    with Peers = Rankings { suppliers: late_leaders() } {
+  with_services(() => {
+    runs = simulate(only: [], () => tasks.map(rival_options, options => saving(options)))
+    expect runs.all(run => run.exit_code == 0)
+    expect saved_answers().sorted()
+      == Set.of(Peers.asked.map(each => each.replace("any", "e0"))).keys().sorted()
+  })
+}
+
+test "runs that overlap as editions change and things fail leave a file that gives a true report"
+    with Peers = Rankings { suppliers: six(), revisions: [acme_slips(3)] } {
+  Peers.keeps_old_editions = each(false, true)
+  with_services(() => {
+    _ = simulate(() => tasks.map(rival_options[..2], options => saving(options)))
+    run = saving("--top 2 --as-saved")
+    expect run.exit_code == 0
+    expect_no_harm(run, (500, 500), 2)
   })
 }

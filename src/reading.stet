@@ -169,6 +169,15 @@ pub fn Reading.checked_by(take self, first: Page) -> Reading {
   checked
 }
 
+// Returns all that either reading has. It fails unless they're of one edition, and agree.
+pub fn Reading.joined_with(take self, other: Reading) -> Reading {
+  if @edition != other.edition { fail Contradiction.mixed_editions }
+  answers = other.answers()
+  for page in answers.pages { @append_rest_of(page) }
+  for lookup in answers.lookups { @add_lookup(lookup) }
+  self
+}
+
 // Adds whatever this page has beyond the entries that were read. It has to match them up to there.
 fn Reading.append_rest_of(edit self, page: Page) {
   if page.offset > @depth() { fail Contradiction.wrong_offset }

@@ -1,6 +1,7 @@
-// The file that keeps answers between runs.
+// The file that keeps answers between runs. Several runs may use it at once.
 import io
 import ./knowledge { Readings }
+import ./reading { Reading }
 import ./saved_form { Flaw, Hashes }
 
 // `readings` is what this run found in the file, or last saved there.
@@ -15,9 +16,36 @@ pub fn open(path: Path, hashes: Hashes) -> SavedFile {
   SavedFile { path, hashes, readings: saved_form.decode(contents, hashes) }
 }
 
-// Writes nothing if nothing has changed.
+// Saves what has changed since this run last looked, and keeps what others have saved meanwhile.
 pub fn SavedFile.save(edit self, take now: Readings) {
   if now == @readings { return }
-  io.save(@path, saved_form.encode(now, @hashes)) catch e { fail Flaw { message: "{e.reason}" } }
+  io.update(@path, contents => {
+    var held = if contents is some(bytes) {
+      saved_form.decode(bytes, @hashes)
+    } else {
+      Readings.new()
+    }
+
+    held.quality = merged(held.quality, @readings.quality, now.quality)
+    held.punctuality = merged(held.punctuality, @readings.punctuality, now.punctuality)
+    saved_form.encode(held, @hashes).into_bytes()
+  }) catch io.Error(e) {
+    fail Flaw { message: "{e.reason}" }
+  }
+
   @readings = now
+}
+
+// Returns what to save of a ranking that this run has taken from `was` to `now`, when the file has
+// `held`.
+fn merged(take held: Reading, was: Reading, now: Reading) -> Reading {
+  if now == was { return held }
+
+  // Dropping one edition is no reason to drop another.
+  if now.edition is none {
+    return if held.edition == was.edition { now } else { held }
+  }
+
+  // If the two can't both be kept, the later answers win.
+  held.joined_with(now) catch _ { now }
 }
