@@ -1,6 +1,8 @@
 #!/usr/bin/env python3
 # Runs the built program, $PROGRAM, against the demo's services over real sockets, and compares its
 # lists with those from reading both rankings in full.
+import hashlib
+import json
 import os
 import pathlib
 import random
@@ -17,6 +19,7 @@ class Counting(services.Handler):
     requests = 0
     hangs_up_every = None
     raw_reply = None
+    more_options = ""
     answers = []  # This run's paths, each with its answer.
 
     def do_GET(self):
@@ -35,6 +38,7 @@ class Counting(services.Handler):
 
 
 server = services.start(int(os.environ["PORT"]), {}, Counting)
+url = f"http://127.0.0.1:{server.server_port}"
 
 
 def real_totals(weights):
@@ -52,13 +56,16 @@ def full_read(weights):
     return sorted((top.index(total) + 1, supplier, total) for supplier, total in totals.items() if total >= top[-1])
 
 
+def command_for(weights, allowance):
+    options = f"--quality {url}/quality --punctuality {url}/punctuality --allowance {allowance}"
+    options += f" --quality-weight {weights[0]} --punctuality-weight {weights[1]}"
+    return [os.environ["PROGRAM"], *options.split(), *Counting.more_options.split()]
+
+
 def start(weights, allowance, stdout):
     Counting.requests = 0
     Counting.answers = []
-    url = f"http://127.0.0.1:{server.server_port}"
-    options = f"--quality {url}/quality --punctuality {url}/punctuality --allowance {allowance}"
-    options += f" --quality-weight {weights[0]} --punctuality-weight {weights[1]}"
-    command = [os.environ["PROGRAM"], *options.split()]
+    command = command_for(weights, allowance)
     return subprocess.run(command, stdout=stdout, stderr=subprocess.PIPE, text=True, timeout=240)
 
 
@@ -106,6 +113,16 @@ def expect_hundreds_of_contenders(weights, allowance):
         assert Fraction(row[1]) <= totals[row[0]] <= Fraction(row[-1]), row
 
 
+def expect_saved(path, sent):
+    """Expects the file to hold just these answers, each once."""
+    saved = json.loads(pathlib.Path(path).read_text())
+    for name, ranking in saved.items():
+        assert ranking["service"] == hashlib.sha256(f"{url}/{name}".encode()).hexdigest()
+
+    held = [answer for ranking in saved.values() for answer in ranking["pages"] + ranking["lookups"]]
+    assert len(held) == len({json.dumps(answer) for answer in sent}) and all(answer in held for answer in sent)
+
+
 # Reading these in full takes 200 requests, and a quarter of that has to be enough.
 server.rankings = services.sample_rankings()
 for weights in [("0.5", "0.5"), ("0.7", "0.3"), ("0.01", "0.99"), ("1", "0")]:
@@ -123,6 +140,36 @@ reader, writer = os.pipe()
 os.close(reader)
 assert start(("0.5", "0.5"), 50, writer).returncode == 4
 os.close(writer)
+
+# Trying four weights pays for each answer once, and then a run only pays for its two checks.
+mixes = [("0.5", "0.5"), ("0.6", "0.4"), ("0.7", "0.3"), ("0.8", "0.2")]
+Counting.more_options = "--saved read.json --as-saved"
+sent = []
+for weights in mixes:
+    expect_final(weights, 50)
+    sent += Counting.answers
+
+assert len(dict(sent)) == len(sent) <= 46, len(sent)
+expect_saved("read.json", [answer for _, answer in sent])
+Counting.more_options = "--saved read.json"
+before = os.stat("read.json").st_mtime_ns
+expect_final(mixes[0], 2)
+assert os.stat("read.json").st_mtime_ns == before
+
+# Runs that overlap keep each other's answers.
+Counting.more_options = "--saved shared.json"
+Counting.answers = []
+rivals = [subprocess.Popen(command_for(weights, 99), stdout=subprocess.DEVNULL) for weights in mixes]
+assert [rival.wait(timeout=240) for rival in rivals] == [0] * 4
+expect_saved("shared.json", [answer for _, answer in Counting.answers])
+
+# A file in a missing folder holds nothing and can't be saved, and a folder can't be read.
+Counting.more_options = "--saved nowhere/read.json"
+assert run(mixes[0], 50)[0] == 4 and Counting.requests == 1
+Counting.more_options = "--saved ."
+done = start(mixes[0], 50, subprocess.PIPE)
+assert (done.returncode, done.stdout, Counting.requests) == (2, "", 0), done
+Counting.more_options = ""
 
 # The HTTP client mustn't resend, uncounted, a request whose kept connection was closed.
 Counting.hangs_up_every = 7
@@ -163,3 +210,8 @@ server.rankings = {
     "punctuality": services.Ranking(punctuality, "b", page_size=500),
 }
 expect_final(("1000", "1000"), 500)
+
+# All of that can be saved, and then costs nothing.
+Counting.more_options = "--saved large.json --as-saved"
+expect_final(("1000", "1000"), 500)
+expect_final(("1000", "1000"), 0)
