@@ -65,14 +65,32 @@ fn main() -> u8 {
   // There's one search, for what the buyer asked, and no other way to make a request.
   claim search.run.calls.size <= 1
   claim never uses network except [search.run]
-  claim before search.run(_, goal, _) {
+  claim before search.run(_, goal, file) {
     any cli.read<Options>(_, _, _, _, _) returned options {
       goal.weights.quality == options.quality_weight
         and goal.weights.punctuality == options.punctuality_weight
         and goal.places == options.top
         and goal.allowance == options.allowance
+        and (goal.reuse is :as_saved) == options.as_saved
+        and (file is none) == (options.saved is none)
     }
   }
+
+  claim before search.run(_, _, file) {
+    if file is some(used) {
+      last saved_file.open returned opened and identical(used, opened)
+    }
+  }
+
+  // A file that's refused is left alone, with no request and no report.
+  claim if saved_file.open failed _ {
+    result == 2 and search.run never called and io.write_stdout never called
+  }
+
+  claim never uses files except [files.read, search.run]
+
+  // A save that failed is never passed over.
+  claim every search.run(_, _, _) returned outcome { outcome.unsaved is none or result == 4 }
 
   // What's printed is the report of that search.
   claim before io.write_stdout(printed) {

@@ -57,6 +57,18 @@ pub fn Reading.new() -> Reading {
 
 // Rebuilds a reading from an earlier run's answers. They're tested just as fresh ones are.
 pub fn Reading.of(answers: Answers) -> Reading {
+  claim if succeeds { answers.are_all_of(result.edition) }
+
+  // None of them is left out, so none will be asked for again.
+  claim if succeeds {
+    (every page in answers.pages { page.offset + page.entries.size <= result.depth() })
+      and every lookup in answers.lookups { result.known_score(lookup.id) is not none }
+  }
+
+  claim every ranking: List<Entry> {
+    if succeeds and answers.are_from(ranking) { result.is_true_of(ranking) }
+  }
+
   edition = answers.pages.first()?.edition else fail Contradiction.no_pages
   var read = Reading.new()
   for page in answers.pages {
@@ -163,6 +175,20 @@ fn Reading.append(edit self, page: Page) {
 // Returns what counts of a saved reading, now that its service has given its first page. If that's
 // from another edition, it starts the ranking anew.
 pub fn Reading.checked_by(take self, first: Page) -> Reading {
+  claim if succeeds { result.edition == first.edition }
+
+  // Nothing that was saved of that edition is lost.
+  claim if succeeds and @edition == first.edition { result.has_all_of(self) }
+
+  // Nothing is supposed of a saved reading from another edition, since none of it is kept.
+  claim every ranking: List<Entry> {
+    if is_ranking(ranking)
+        and first.is_from(ranking, 0)
+        and (@edition != first.edition or @is_true_of(ranking)) {
+      succeeds and result.is_true_of(ranking)
+    }
+  }
+
   if first.offset != 0 { fail Contradiction.wrong_offset }
   var checked = if @edition == first.edition { self } else { Reading.new() }
   if checked.edition is none { checked.append(first) } else { checked.append_rest_of(first) }
@@ -180,6 +206,16 @@ pub fn Reading.joined_with(take self, other: Reading) -> Reading {
 
 // Adds whatever this page has beyond the entries that were read. It has to match them up to there.
 fn Reading.append_rest_of(edit self, page: Page) {
+  claim if succeeds and old @edition == page.edition {
+    @edition == page.edition and @has_all_of(old self)
+  }
+
+  claim every ranking: List<Entry> {
+    if (old self).is_true_of(ranking) and old @edition is not none and page.is_from(ranking, 0) {
+      succeeds and @is_true_of(ranking)
+    }
+  }
+
   if page.offset > @depth() { fail Contradiction.wrong_offset }
   if page.total != @total or (page.entries.is_empty() and page.offset < @total) {
     fail Contradiction.wrong_total
@@ -255,6 +291,26 @@ pub spec fn Page.is_from(self, ranking: [Entry], offset: Int) -> Bool {
     and (@entries.size > 0 or offset == ranking.size)
     and @offset + @entries.size <= ranking.size
     and every i, entry in @entries { entry == ranking[@offset + i] }
+}
+
+// True if each of these is an honest answer.
+pub spec fn Answers.are_from(self, ranking: [Entry]) -> Bool {
+  is_ranking(ranking)
+    and (every page in @pages {
+      page.offset <= ranking.size and page.is_from(ranking, page.offset)
+    })
+    and every lookup in @lookups { lookup.score == score_in(ranking, lookup.id) }
+}
+
+pub spec fn Answers.are_all_of(self, edition: Id?) -> Bool {
+  (every page in @pages { page.edition == edition })
+    and every lookup in @lookups { lookup.edition == edition }
+}
+
+pub spec fn Reading.has_all_of(self, other: Reading) -> Bool {
+  @top.size >= other.top.size
+    and (every id, score in other.paged { @paged.get(id) == score })
+    and every id, score in other.looked_up { @looked_up.get(id) == score }
 }
 
 pub spec fn Reading.is_unread(self) -> Bool {

@@ -3,7 +3,7 @@ import tasks
 import web
 import ./knowledge { Editions, Knowledge, Readings, Side, Verdict, Weights }
 import ./plan { Question }
-import ./reading { Entry, Reading }
+import ./reading { Entry, Id, Reading }
 import ./saved_file { SavedFile }
 import ./saved_form { Flaw }
 import ./service { Service, Trouble }
@@ -36,13 +36,40 @@ pub fn Spent.total(self) -> Int { @pages + @lookups }
 
 pub fn run(services: Services, goal: Goal, take file: SavedFile?) -> Outcome {
   // However the search ends, its verdict is right for the buyer's weights and places, and for the
-  // two editions that it names.
+  // two editions that it names. Nothing is supposed of what was saved from any other edition.
   claim every full: Editions {
     if services.quality.has_served(result.known.quality.edition, full.quality)
-        and services.punctuality.has_served(result.known.punctuality.edition, full.punctuality) {
+        and services.punctuality.has_served(result.known.punctuality.edition, full.punctuality)
+        and has_saved(old file, :quality, result.known.quality.edition, full.quality)
+        and has_saved(old file, :punctuality, result.known.punctuality.edition, full.punctuality) {
       result.verdict.is_right_for(full, goal.weights, goal.places)
     }
   }
+
+  // Unless the buyer said so, no edition counts until its service has named it in this run.
+  claim goal.reuse is :as_saved
+    or (services.quality.has_confirmed(result.known.quality.edition)
+      and services.punctuality.has_confirmed(result.known.punctuality.edition))
+
+  // If the buyer did, all that was saved counts from the start.
+  claim before Services.ask(_, _, known, _) {
+    if goal.reuse is :as_saved and Services.ask never called and old file is some(found) {
+      identical(known.quality, found.readings.quality)
+        and identical(known.punctuality, found.readings.punctuality)
+    }
+  }
+
+  // All that's known is saved before each request and at the end, or else it stops and says so.
+  claim before Services.ask(_, _, known, unchecked) {
+    SavedFile.save never failed
+      and (old file is none
+        or (last SavedFile.save(_, now) returned _ and holds_all(now, known, unchecked)))
+  }
+
+  claim (result.unsaved is none) == SavedFile.save never failed
+  claim old file is none
+    or result.unsaved is not none
+    or (last SavedFile.save(_, now) returned _ and holds_known(now, result.known))
 
   // No request goes beyond the allowance, and each one is counted.
   claim web.Http.send.calls.size <= goal.allowance
@@ -81,15 +108,35 @@ pub fn run(services: Services, goal: Goal, take file: SavedFile?) -> Outcome {
     invariant web.Http.send.calls.size <= spent.total() <= goal.allowance
     invariant known.weights == goal.weights
     invariant every ranking: List<Entry> {
-      if services.quality.has_served(known.quality.edition, ranking) {
+      if services.quality.has_served(known.quality.edition, ranking)
+          and has_saved(old file, :quality, known.quality.edition, ranking) {
         known.quality.is_true_of(ranking)
       }
     }
 
     invariant every ranking: List<Entry> {
-      if services.punctuality.has_served(known.punctuality.edition, ranking) {
+      if services.punctuality.has_served(known.punctuality.edition, ranking)
+          and has_saved(old file, :punctuality, known.punctuality.edition, ranking) {
         known.punctuality.is_true_of(ranking)
       }
+    }
+
+    invariant (file is none) == (old file is none) and SavedFile.save never failed
+    invariant unchecked.quality.edition is none
+      or (known.quality.edition is none
+        and old file is some(found)
+        and identical(unchecked.quality, found.readings.quality))
+    invariant unchecked.punctuality.edition is none
+      or (known.punctuality.edition is none
+        and old file is some(found)
+        and identical(unchecked.punctuality, found.readings.punctuality))
+    invariant goal.reuse is :as_saved
+      or (services.quality.has_confirmed(known.quality.edition)
+        and services.punctuality.has_confirmed(known.punctuality.edition))
+
+    invariant if goal.reuse is :as_saved and Services.ask never called and old file is some(found) {
+      identical(known.quality, found.readings.quality)
+        and identical(known.punctuality, found.readings.punctuality)
     }
 
     // A failure that isn't worth another try is noted, and then ends the search.
@@ -170,4 +217,26 @@ fn Services.ask(self, question: Question, edit known: Knowledge, edit unchecked:
   } catch reading.Contradiction(found) {
     fail Trouble { message: found.message }
   }
+}
+
+// ## Terms for claims
+
+// True if whatever the file has of this edition was read from `ranking`.
+spec fn has_saved(file: SavedFile?, side: Side, edition: Id?, ranking: [Entry]) -> Bool {
+  if file is some(found) and edition is not none and found.readings.of(side).edition == edition {
+    found.readings.of(side).is_true_of(ranking)
+  }
+}
+
+spec fn holds_known(saved: Readings, known: Knowledge) -> Bool {
+  (known.quality.edition is none or identical(saved.quality, known.quality))
+    and (known.punctuality.edition is none or identical(saved.punctuality, known.punctuality))
+}
+
+// True if `saved` has each ranking that's known or is waiting for its check, and no other.
+spec fn holds_all(saved: Readings, known: Knowledge, unchecked: Readings) -> Bool {
+  holds_known(saved, known)
+    and (known.quality.edition is not none or saved.quality.edition == unchecked.quality.edition)
+    and (known.punctuality.edition is not none
+      or saved.punctuality.edition == unchecked.punctuality.edition)
 }

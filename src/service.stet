@@ -82,3 +82,11 @@ pub spec fn Service.has_served(self, edition: Id?, ranking: [Entry]) -> Bool {
       }
     }
 }
+
+// True if there's no edition, or the service gave this one when asked for its current first page.
+pub spec fn Service.has_confirmed(self, edition: Id?) -> Bool {
+  edition is none
+    or any Service.page(source, offset, asked) returned page {
+      identical(source, self) and offset == 0 and asked is none and page.edition == edition
+    }
+}
