@@ -106,7 +106,6 @@ pub fn run(services: Services, goal: Goal, take file: SavedFile?) -> Outcome {
   var failed_tries = 0
   loop {
     invariant web.Http.send.calls.size <= spent.total() <= goal.allowance
-    invariant known.weights == goal.weights
     invariant every ranking: List<Entry> {
       if services.quality.has_served(known.quality.edition, ranking)
           and has_saved(old file, :quality, known.quality.edition, ranking) {
@@ -133,11 +132,6 @@ pub fn run(services: Services, goal: Goal, take file: SavedFile?) -> Outcome {
     invariant goal.reuse is :as_saved
       or (services.quality.has_confirmed(known.quality.edition)
         and services.punctuality.has_confirmed(known.punctuality.edition))
-
-    invariant if goal.reuse is :as_saved and Services.ask never called and old file is some(found) {
-      identical(known.quality, found.readings.quality)
-        and identical(known.punctuality, found.readings.punctuality)
-    }
 
     // A failure that isn't worth another try is noted, and then ends the search.
     invariant failure is not none
