@@ -35,8 +35,30 @@ Add `--allowance 14`, and the requests run out first. It then says `Not final`, 
 | `--top` | 10 | how many places the list has |
 | `--allowance` | 500 | the most requests to make, including retries |
 | `--timeout` | 30s | how long to wait for each answer |
+| `--saved` | | a file that keeps answers between runs |
+| `--as-saved` | | use that file's answers without checking their editions |
 
-It exits with 0 for a final list, 1 if the allowance ran out, 2 for a bad option, 3 if a service failed (the contenders are still listed), and 4 if the output couldn't be written.
+It exits with 0 for a final list, 1 if the allowance ran out, 2 for a bad option or a file that's refused, 3 if a service failed (the contenders are still listed), and 4 if the output couldn't be written or the file couldn't be saved.
+
+## Saving what was read
+
+With `--saved FILE`, each usable answer is saved as it comes, and later runs go on from there, whatever their weights, places and allowances. After the run above with `--saved read.json`, weights of 0.7 and 0.3 end with:
+
+    Requests: 5 of 500 (5 pages, 0 lookups)
+    Reused: 18 pages, 11 lookups
+
+`Requests` and the allowance count this run alone. `Reused` counts the answers that were in the file at the start and still count at the end.
+
+- A saved ranking counts for nothing, and shows as `(unread)`, until it's checked by asking for its first page, which costs one request. If that's from the saved edition, all of its saved answers count. If it's from another, they're dropped. If it contradicts them, they're dropped and the service has failed.
+- With `--as-saved` there are no checks, so a list that the file settles costs nothing, even with the services down. It may be an old list, and the last line ends with `(editions not checked)`.
+- If saving fails, no more requests are made, and the report is printed as it stands.
+- Runs may be killed, or share a file at the same time. A killed run loses at most its last request.
+
+The file is one JSON object, with `quality` and `punctuality` each left out if nothing of it is saved:
+
+    {"quality": {"service": "9f86…", "pages": […], "lookups": […]}}
+
+`pages` and `lookups` hold one edition's answers, in the form below and in order, with no entry paged twice. `service` is the SHA-256 of the URL as typed, in lowercase hex. A missing file holds nothing. A file is refused and left untouched if it can't be read, isn't in this form, has an answer that isn't valid, contradicts itself, mixes editions within a ranking, or has a ranking from another URL.
 
 ## What a service must answer
 
@@ -53,7 +75,7 @@ It exits with 0 for a final list, 1 if the allowance ran out, 2 for a bad option
 
 ## What's proved, and what's only tested
 
-These are proved of the whole search, under your weights and places, however it ends and however often editions change or requests fail. They suppose only that each service's answers from the edition that the search ends with are true to one ranking, as described above. For a ranking that ends unread, they hold for any edition.
+These are proved of the whole search, under your weights and places, however it ends and however often editions change or requests fail. They suppose only that each service's answers from the edition that the search ends with, saved or fresh, are true to one ranking, as described above. For a ranking that ends unread, they hold for any edition.
 
 - A final list has exactly the suppliers, places and ties that reading those two editions in full would give. So no score from another edition affects it.
 - When the list is open, each supplier who belongs on it is a contender, or is within the bound for those not yet seen.
@@ -64,19 +86,25 @@ These are proved whatever the services answer:
 - Before each request, the bounds from all that has been read are found to leave the list open. Those bounds take a missing score to be anything from 0 to its ranking's ceiling, and are no wider.
 - The function that chooses each request never picks a known score or a ranking that has been read to its end. Nor does it pick a ranking whose weight or ceiling is 0, while the other could still narrow a bound.
 - The search never panics, and judging the list and choosing a request always end.
-- No more requests are made than the allowance, and the search counts every try. It only stops with the list open if the allowance is spent or it reports a failed service.
-- Adding an answer from another edition, or one that's found to be a contradiction, empties what was read of that ranking. Any other that's added is kept under its edition's name, and honest answers are never taken for a contradiction.
+- No more requests are made than the allowance, and the search counts every try. It only stops with the list open if the allowance is spent or it reports a failed service or a failed save.
+- Without `--as-saved`, the search only ends with an edition that its service gave in this run, when asked for its first page with no edition named. With it, the first request is chosen from all that was saved.
+- Saved answers are only accepted if all of a ranking's are from one edition, and none of them is left out. A check that confirms the edition keeps every saved score, and an honest one is never taken for a contradiction.
+- With a file, all that's known is handed over to be saved before each request and at the end. No request follows a save that failed, and the exit code is then 4. A file that's refused gives exit code 2, with no request, no report and no write.
+- Apart from a check, adding an answer from another edition, or one that's found to be a contradiction, empties what was read of that ranking. Any other that's added is kept under its edition's name, and honest answers are never taken for a contradiction.
 - No request follows a failure that's judged lasting, or one that's found to ask for a wait of over a minute.
 - The report begins with `Final` just when the list is final. Its table is given a row for each winner or contender, and the row for those not yet seen when there's such a bound. No bound in those rows is rounded.
 - The command searches at most once, with the weights, places and allowance from its options, and the list that it prints is that search's report. Apart from `--help`, it only exits with 0 after printing a final list, and with 1 after printing an open one with the allowance spent.
 
-The proofs start from the options and the answers once they've been parsed, and stop at the rows of the table. They don't say that a whole run ends or that printing the report never panics, and they rely on the claims of Stet's libraries.
+The proofs start from the options and the answers once they've been parsed, and stop at the rows of the table and at the call that saves. They don't say that a whole run ends or that printing the report never panics, and they rely on the claims of Stet's libraries.
 
 These are only tested, against a model that reads everything, fake services that fail and change editions, and real sockets:
 
 - Accepting valid options, sending each request to the right URL, reading the JSON, and that no usable answer is thrown away.
-- Laying out the table so that each id can be read back exactly, showing upper bounds once there are any, the lines that give the editions and the requests, and the other exit codes.
+- Laying out the table so that each id can be read back exactly, showing upper bounds once there are any, the lines that give the editions, the requests and the reused answers, and the other exit codes.
 - That a ranking's ceiling is no higher than the last score on its pages, or 0 after the last page. Generated searches are stopped at every request, and each report has to match a model of what had been answered by then.
+- The file: its JSON, which files are refused, that what's handed over is written and reads back, and that a run that changes nothing writes nothing. Generated series of runs have to match a model's reports and file.
+- Never paying twice over several runs, and that a split search makes just the requests of a whole one.
+- Runs that are killed, lose power, meet a failing disk or overlap, in simulation. Overlapping runs are also tried for real.
 - Retries: which statuses and failures may pass, reading Retry-After, counting the tries in a row, and really waiting. Only the function that chooses each wait is proved.
 - Noticing a service that contradicts itself. One that's wrong without contradicting what was read can't be noticed, and lookups aren't counted against its total.
 - The choice between a page and a lookup, which is an estimate, and can cost requests but not change the list. On 21 mixes of data and weights, it spends at most two more than the better of only paging and always looking up, and often far fewer. Where most of a ranking is tied above 0, it can spend several times as many.
