@@ -132,7 +132,9 @@ pub fn Reading.add_page(edit self, page: Page) {
 
   // Any other page is kept, under the name of its edition.
   claim if succeeds and (old @edition is none or old @edition == page.edition) {
-    @edition == page.edition and @depth() == old @depth() + page.entries.size
+    @edition == page.edition
+      and @depth() == old @depth() + page.entries.size
+      and page.offset == old @depth()
   }
 
   claim every ranking: List<Entry> {
@@ -149,7 +151,9 @@ pub fn Reading.add_page(edit self, page: Page) {
 
 fn Reading.append(edit self, page: Page) {
   claim if succeeds {
-    @edition == page.edition and @depth() == old @depth() + page.entries.size
+    @edition == page.edition
+      and @depth() == old @depth() + page.entries.size
+      and page.offset == old @depth()
   }
 
   claim every ranking: List<Entry> {
