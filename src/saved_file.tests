@@ -1,4 +1,5 @@
 import system { FakeDisk }
+import tasks
 import ./model
 import ./reading { Answers, Entry, Lookup, Millionths }
 
@@ -71,4 +72,16 @@ test "a run doesn't add to a file that another has begun from a different URL" {
   }
 
   expect io.read("read.json") == before
+}
+
+test "runs that save at the same moment lose nothing, in whatever order" {
+  simulate(only: [], () => {
+    _ = tasks.map_index(3, run => {
+      var file = opened()
+      file.save_quality(read_of("mon", [run + 1], [run + 5]))
+    })
+  })
+
+  kept = opened().readings.quality
+  expect kept.depth() == 3 and ["s5", "s6", "s7"].all(id => kept.known_score(id) is not none)
 }
