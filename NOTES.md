@@ -1,8 +1,7 @@
 # Notes
 
 ## Open questions about the spec
-- **May two runs that overlap both pay for an answer?** We take "never pay twice" to cover what was saved when a run began. Runs don't wait for each other, and each one's answers are merged into the file. The alternative is to make a second run wait until the first has ended.
-- **Does the limit of 16 MB apply to a saved page?** We take it not to. The file may spell a page in more bytes than its service did, and a run must never leave a file that the next one refuses.
+- **May `--both-scores` spend requests on a winner's score that hasn't been read?** We take it not to, since rule 2 allows no request once the list is settled. That column then shows what's known, such as `0 to 62.5`, even if the ranking would turn out not to list the winner. The alternative is to make an exception to rule 2 and look those scores up, at one request each, and one more for a ranking that's unread.
 
 ## Rules that must always hold
 1. A list that's called final is the one I'd get by reading both rankings in full: the same suppliers, in the same places, with the same ties.
@@ -11,18 +10,21 @@
 4. No more requests are made than I allowed, and the count that I'm shown is the number that were made.
 5. If the list isn't final, I'm told so, and nobody who could still win is left out without a warning.
 6. A supplier's real combined score is always within the bounds that I'm shown.
-7. I never pay twice: apart from the checks, a saved answer isn't asked for again. With `--as-saved`, the same weights and places, and services that neither change nor fail, a search split over several runs makes exactly the requests that one run would.
+7. I never pay twice: apart from the checks, a saved answer isn't asked for again. Runs that overlap may each pay for the same answer. With `--as-saved`, the same weights and places, and services that neither change nor fail, a search split over several runs makes exactly the requests that one run would.
 8. Rules 1 to 6 hold for saved answers as for fresh ones.
 9. Without `--as-saved`, a saved ranking counts for nothing until its service's first page has confirmed its edition.
 10. Each usable answer is saved before the next request or the report, and no request follows a save that failed.
 11. Runs that are killed, fail or overlap never leave a file that the next run refuses. A killed run loses at most its last request.
 12. A file that's refused is left untouched, and a run that changes nothing writes nothing.
 13. The file never holds a URL, which may have my key in it.
+14. What the quality and punctuality columns say of a winner is true of that supplier, in the editions that the report names.
+15. `--both-scores` never changes who is on the list, their order or their ties.
 
 ## Other rules that a user would notice
 - The services have the API that README.md defines.
 - Suppliers with equal combined scores share a place, and everyone tied for the last place is listed, so a list can be longer than asked.
 - The list is its suppliers, their order and their ties. No request is spent just to learn a winner's exact score, so a score may be shown as a range.
+- With `--both-scores`, a score that hasn't been read is shown as a range from 0 to the last score on that ranking's pages. It's `0` if those pages have ended or reached 0, and `0 or more` if the ranking is unread, which includes a saved one that wasn't checked.
 - A supplier that only one service ranks scores 0 in the other ranking, and can still win.
 - A page and a lookup each cost one request.
 - The plan guesses that unread scores keep falling, so it pages through a long tie where lookups might have ended the search. With 5,000 suppliers all tied on quality, it takes 40 requests where about 13 would do.
@@ -39,6 +41,7 @@
 - A check has to match the saved total, and the saved entries in their order, ties included. If it goes further than the saved pages, the rest of it is saved as one more page.
 - A check that gets no usable answer leaves the saved ranking unchecked, and in the file.
 - A file is refused if it's empty, has a null or a name of its own beside the rankings or their three fields, has a ranking with no pages, or has two scores for one supplier. Other names inside an answer are ignored, and aren't saved.
+- The limit of 16 MB doesn't apply to a saved page.
 - A failed save gives exit code 4 even if the list is final or a service failed too. The answer that couldn't be saved still counts in that report.
-- When runs overlap, their answers from one edition are merged. If their editions differ or their answers disagree, the last to save that ranking wins. A run that drops a ranking leaves another edition of it in the file.
+- Runs that overlap don't wait for each other, and their answers from one edition are merged. If their editions differ or their answers disagree, the last to save that ranking wins. A run that drops a ranking leaves another edition of it in the file.
 - If the file becomes one that would be refused while a run is going, that run's next save fails and leaves it untouched.
