@@ -1,23 +1,25 @@
 // Puts a search's outcome into words.
 import ./knowledge { Knowledge, Side }
 import ./layout
+import ./reading { Id, Reading, Score }
 import ./search { Goal, Outcome, Reuse }
-import ./standings { Candidate, Standings, Total, Winner }
+import ./standings { Billionths, Candidate, Standings, Total, Winner }
 
-pub fn text(outcome: Outcome, goal: Goal) -> Text {
+// `both_scores` gives a final list a column for each ranking.
+pub fn text(outcome: Outcome, goal: Goal, both_scores: Bool = false) -> Text {
   claim result.starts_with(if outcome.verdict is :final(_) { "Final" } else { "Not final" })
 
   // The table has a row for everyone in the verdict, and no bound in it is rounded.
   claim any layout.columns(rows, _) returned laid_out {
     result.contains(laid_out) and match outcome.verdict {
-      :final(winners) => lists_winners(rows, winners)
+      :final(winners) => lists_winners(rows, winners, both_scores)
       :open(now) => lists_contenders(rows, now)
     }
   }
 
   heading = heading_of(outcome, goal)
   listing = match outcome.verdict {
-    :final(winners) => layout.columns(winner_rows(winners), [:right])
+    :final(winners) => layout.columns(winner_rows(winners, outcome.known, both_scores), [:right])
     :open(now) => layout.columns(contender_rows(now, outcome.known), [])
   }
 
@@ -64,16 +66,37 @@ fn counts(pages: Int, lookups: Int) -> Text {
   "{pages.with_noun("page", "pages")}, {lookups.with_noun("lookup", "lookups")}"
 }
 
-fn winner_rows(winners: [Winner]) -> List<List<Text>> {
-  claim lists_winners(result, winners)
+fn winner_rows(winners: [Winner], known: Knowledge, both_scores: Bool) -> List<List<Text>> {
+  claim lists_winners(result, winners, both_scores)
 
-  var rows: List<List<Text>> = [["place", "supplier", "score"]]
-  for winner in winners {
-    rows.push(["{winner.place}", winner.candidate.id, bounds(winner.candidate)])
+  var rows: List<List<Text>> = if both_scores {
+    [["place", "supplier", "quality", "punctuality", "score"]]
+  } else {
+    [["place", "supplier", "score"]]
   }
+
+  for winner in winners { rows.push(winner_row(winner, known, both_scores)) }
 
   rows
 }
+
+fn winner_row(winner: Winner, known: Knowledge, both_scores: Bool) -> List<Text> {
+  claim shows_winner(result, winner, both_scores)
+
+  (place, id) = ("{winner.place}", winner.candidate.id)
+  score = bounds(winner.candidate.low, winner.candidate.high)
+  if not both_scores { return [place, id, score] }
+  [place, id, score_cell(known.quality, id), score_cell(known.punctuality, id), score]
+}
+
+// The list may have been settled without this score, and then only its bounds are known.
+fn score_cell(read: Reading, id: Id) -> Text {
+  if read.edition is none { return "0 or more" }
+  (low, high) = read.range(id)
+  bounds(as_total(low), as_total(high))
+}
+
+fn as_total(score: Score) -> Total { Billionths.units(score.units * 1000) }
 
 fn contender_rows(now: Standings, known: Knowledge) -> List<List<Text>> {
   claim lists_contenders(result, now)
@@ -85,7 +108,8 @@ fn contender_rows(now: Standings, known: Knowledge) -> List<List<Text>> {
   for at, each in now.contenders {
     invariant rows.size == at + 1
 
-    rows.push([each.id, if has_ceiling { bounds(each) } else { "{number(each.low)} or more" }])
+    score = if has_ceiling { bounds(each.low, each.high) } else { "{number(each.low)} or more" }
+    rows.push([each.id, score])
   }
 
   if now.unseen_high is some(high) {
@@ -95,11 +119,11 @@ fn contender_rows(now: Standings, known: Knowledge) -> List<List<Text>> {
   rows
 }
 
-fn bounds(candidate: Candidate) -> Text {
-  claim spells_bounds(result.bytes, candidate)
+fn bounds(low: Total, high: Total) -> Text {
+  claim spells_bounds(result.bytes, low, high)
 
-  if candidate.is_exact() { return number(candidate.low) }
-  "{number(candidate.low)} to {number(candidate.high)}"
+  if low == high { return number(low) }
+  "{number(low)} to {number(high)}"
 }
 
 fn number(total: Total) -> Text {
@@ -115,9 +139,9 @@ fn edition_of(known: Knowledge, side: Side) -> Text {
 // ## Terms for claims
 // A table's first row is its heading.
 
-spec fn lists_winners(rows: [List<Text>], winners: [Winner]) -> Bool {
+spec fn lists_winners(rows: [List<Text>], winners: [Winner], both_scores: Bool) -> Bool {
   rows.size == 1 + winners.size
-    and every at, winner in winners { shows_winner(rows[at + 1], winner) }
+    and every at, winner in winners { shows_winner(rows[at + 1], winner, both_scores) }
 }
 
 spec fn lists_contenders(rows: [List<Text>], now: Standings) -> Bool {
@@ -126,17 +150,18 @@ spec fn lists_contenders(rows: [List<Text>], now: Standings) -> Bool {
     and if now.unseen_high is some(high) { warns_of_unseen(rows[rows.size - 1], high) }
 }
 
-spec fn shows_winner(row: [Text], winner: Winner) -> Bool {
-  row is [place, id, score]
+spec fn shows_winner(row: [Text], winner: Winner, both_scores: Bool) -> Bool {
+  row.size == (if both_scores { 5 } else { 3 })
+    and row is [place, id, .., score]
     and place.bytes == signed_decimal(winner.place)
     and id == winner.candidate.id
-    and spells_bounds(score.bytes, winner.candidate)
+    and spells_bounds(score.bytes, winner.candidate.low, winner.candidate.high)
 }
 
 spec fn shows_contender(row: [Text], contender: Candidate) -> Bool {
   row is [id, score]
     and id == contender.id
-    and (spells_bounds(score.bytes, contender)
+    and (spells_bounds(score.bytes, contender.low, contender.high)
       or (score.ends_with(" or more") and spells(score.bytes[..score.size - 8], contender.low)))
 }
 
@@ -146,12 +171,10 @@ spec fn warns_of_unseen(row: [Text], high: Total) -> Bool {
     and (score == "any" or (score.starts_with("up to ") and spells(score.bytes[6..], high)))
 }
 
-spec fn spells_bounds(shown: [u8], candidate: Candidate) -> Bool {
-  if candidate.low == candidate.high { return spells(shown, candidate.low) }
+spec fn spells_bounds(shown: [u8], low: Total, high: Total) -> Bool {
+  if low == high { return spells(shown, low) }
   any at in 0..shown.size {
-    appears_at(shown, " to ", at)
-      and spells(shown[..at], candidate.low)
-      and spells(shown[at + 4..], candidate.high)
+    appears_at(shown, " to ", at) and spells(shown[..at], low) and spells(shown[at + 4..], high)
   }
 }
 
