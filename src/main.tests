@@ -138,6 +138,17 @@ fn billionths(word: Str) -> Int {
 
 const no_bound = Int.max_value()
 
+fn range_in(words: [Text]) -> (Int, Int) {
+  match words {
+    ["any"] => (0, no_bound)
+    ["up", "to", most] => (0, billionths(most))
+    [least, "or", "more"] => (billionths(least), no_bound)
+    [least, "to", most] => (billionths(least), billionths(most))
+    [exact] => (billionths(exact), billionths(exact))
+    else => panic("a row has no score")
+  }
+}
+
 // Returns the bounds that each row of the table states.
 fn bounds_in(run: CommandResult) -> List<Bounds> {
   rows(run).map(row => {
@@ -149,15 +160,7 @@ fn bounds_in(run: CommandResult) -> List<Bounds> {
       (row[0], row[1..])
     }
 
-    (low, high) = match words {
-      ["any"] => (0, no_bound)
-      ["up", "to", most] => (0, billionths(most))
-      [least, "or", "more"] => (billionths(least), no_bound)
-      [least, "to", most] => (billionths(least), billionths(most))
-      [exact] => (billionths(exact), billionths(exact))
-      else => panic("a row has no score")
-    }
-
+    (low, high) = range_in(words)
     Bounds { id, low, high }
   })
 }
@@ -215,6 +218,33 @@ fn expect_all_that_was_told(run: CommandResult, weights: (Int, Int), places: Int
     "quality {quality.edition else "(unread)"}, punctuality {punctuality.edition else "(unread)"}"
   requests = Peers.requests - Peers.earlier_requests
   expect run.stdout.contains("Editions: {editions}\nRequests: {requests} of ")
+}
+
+// Expects the two columns of a final list to hold the real scores, and to say just what the
+// services told. Returns the run without them, so that the rest can be checked like any other.
+fn check_both_scores(run: CommandResult) -> CommandResult {
+  if run.exit_code != 0 { return run }
+  parts = run.stdout.split_text("\n\n").list()
+  suppliers = named_suppliers(run)
+  var listing = "place  supplier  score"
+  for line in parts[1].lines()[1..] {
+    cells = line.split_text("  ").map(cell => Text(cell.trim())).filter(cell => cell != "")
+    [place, id, quality, punctuality, score] = cells else panic("a row has five cells")
+    real = suppliers.first_where(each => each.id == id) else panic("{id} isn't a supplier")
+    expect_score(quality, real.quality, Peers.told[0], id)
+    expect_score(punctuality, real.punctuality, Peers.told[1], id)
+    listing.add("\n{place}  {id}  {score}")
+  }
+
+  CommandResult { ..run, stdout: "{parts[0]}\n\n{listing}\n\n{parts[2]}" }
+}
+
+fn expect_score(cell: Str, points: Int?, told: Told, id: Str) {
+  (low, high) = range_in(cell.words().map(word => Text(word)))
+  expect low <= (points else 0) * Peers.point.units * 1000 <= high
+
+  (least, most) = told.range(id)
+  expect low == least * 1000 and high == if told.edition is none { no_bound } else { most * 1000 }
 }
 
 // Runs to the final list. Then it stops at each request on the way, once for want of an allowance
@@ -1026,7 +1056,14 @@ fn expect_same_when_split(options: Str, allowances: [Small]) {
   expect Peers.asked == asked and saved_answers().size == asked.size
 }
 
-data Visit { thirds: (Small, Small), places: Few, allowance: Early, as_saved: Bool, page_size: Few }
+data Visit {
+  thirds: (Small, Small),
+  places: Few,
+  allowance: Early,
+  as_saved: Bool,
+  both_scores: Bool,
+  page_size: Few,
+}
 
 // Makes one more run on the file, and expects its report and the file to match the model.
 fn check_visit(visit: Visit) {
@@ -1039,11 +1076,13 @@ fn check_visit(visit: Visit) {
   options = "--top {visit.places} --allowance {visit.allowance}"
     + " --quality-weight {Thousandths.units(weights.0)}"
     + " --punctuality-weight {Thousandths.units(weights.1)}"
+    + (if visit.both_scores { " --both-scores" } else { "" })
 
   at_start = saved()
   Peers.page_size = visit.page_size
   Peers.go_on(visit.as_saved)
-  run = saving(if visit.as_saved { "{options} --as-saved" } else { options })
+  var run = saving(if visit.as_saved { "{options} --as-saved" } else { options })
+  if visit.both_scores { run = check_both_scores(run) }
   expect run.exit_code == 0 or Peers.requests - Peers.earlier_requests == visit.allowance
   expect run.stderr == "" and Peers.repeats == 0
   expect_no_harm(run, weights, visit.places)
@@ -1101,10 +1140,10 @@ test "saved lookups are reused under other weights, until their edition changes"
   Peers.revisions = [
     Revision { peer: "punctuality", after: each(4, 6, 9, 99), suppliers: late_leaders() },
   ]
-  as_saved = each(false, true)
+  (as_saved, both_scores) = (each(false, true), each(false, true))
   with_services(() => {
     for (thirds, places) in [((1, 1), 2), ((3, 1), 4), ((1, 1), 2)] {
-      check_visit(Visit { thirds, places, allowance: 9, as_saved, page_size: 2 })
+      check_visit(Visit { thirds, places, allowance: 9, as_saved, both_scores, page_size: 2 })
     }
   })
 }
@@ -1319,6 +1358,40 @@ test "a ranking that's unread, or saved and not checked, gives no score"
     run = best("--top 1 --quality-weight 0 --both-scores {each("", "--saved read.json")}")
     expect run.stdout.contains("\n    1  bolt      0 or more  91           45.5\n")
     expect run.stdout.contains("quality (unread)") and Peers.requests == 3
+  })
+}
+
+test "whenever editions change, both scores are true, and change neither the list nor the requests" (
+  drawn: List<Drawn>,
+  changes: List<(Bool, Early, List<Drawn>)>,
+  keeps_old_editions: Bool,
+  weights: (Small, Small),
+  places: Few,
+  allowance: Early?,
+)
+    with Peers = Rankings {
+      suppliers: model.suppliers_of(drawn.first_items(12)),
+      keeps_old_editions,
+      point: 1.111111,
+    } {
+  for (is_quality, after, revised) in changes.first_items(4) {
+    Peers.revisions.push(Revision {
+      peer: if is_quality { "quality" } else { "punctuality" },
+      after,
+      suppliers: model.suppliers_of(revised.first_items(12)),
+    })
+  }
+
+  (quality, punctuality) = if weights == (0, 0) { (1, 1) } else { weights }
+  options = "--quality-weight {quality} --punctuality-weight {punctuality} --top {places}"
+    + " --allowance {allowance else 500}"
+  with_services(() => {
+    plain = best(options)
+    asked = Peers.asked
+    Peers.rewind()
+    run = check_both_scores(best("{options} --both-scores"))
+    expect run.exit_code == plain.exit_code and rows(run) == rows(plain) and Peers.asked == asked
+    if run.exit_code != 0 { expect run == plain }
   })
 }
 

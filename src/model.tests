@@ -82,7 +82,7 @@ pub fn Told.after_lookup(self, answer: Lookup) -> Told {
   Told { ..self, looked_up: @looked_up + [Entry { id: answer.id, score: answer.score }] }
 }
 
-fn Told.range(self, id: Str) -> (Int, Int) {
+pub fn Told.range(self, id: Str) -> (Int, Int) {
   for entry in @top + @looked_up {
     if entry.id == id { return (entry.score.units, entry.score.units) }
   }

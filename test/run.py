@@ -6,6 +6,7 @@ import json
 import os
 import pathlib
 import random
+import re
 import subprocess
 import sys
 from fractions import Fraction
@@ -62,10 +63,10 @@ def command_for(weights, allowance):
     return [os.environ["PROGRAM"], *options.split(), *Counting.more_options.split()]
 
 
-def start(weights, allowance, stdout):
+def start(weights, allowance, stdout, *options):
     Counting.requests = 0
     Counting.answers = []
-    command = command_for(weights, allowance)
+    command = [*command_for(weights, allowance), *options]
     return subprocess.run(command, stdout=stdout, stderr=subprocess.PIPE, text=True, timeout=240)
 
 
@@ -82,6 +83,23 @@ def expect_final(weights, allowance):
     assert [(int(row[0]), row[1]) for row in rows] == [winner[:2] for winner in expected], rows
     for row, (_, _, total) in zip(rows, expected):
         assert Fraction(row[2]) <= total <= Fraction(row[-1]), (row, total)
+
+
+def expect_both_scores(weights, allowance):
+    """Expects the same list and requests as without the option. Returns the two columns' cells."""
+    _, plain = run(weights, allowance)
+    asked = Counting.answers
+    done = start(weights, allowance, subprocess.PIPE, "--both-scores")
+    rows = [re.split("  +", line.strip()) for line in done.stdout.split("\n\n")[1].splitlines()[1:]]
+    assert done.returncode == 0 and Counting.answers == asked, done
+    assert [row[:2] + row[4].split() for row in rows] == plain, rows
+    for _, supplier, *cells, _ in rows:
+        for name, cell in zip(["quality", "punctuality"], cells):
+            real = Fraction(str(server.rankings[name].scores.get(supplier, 0)))
+            words = cell.split()
+            assert cell == "0 or more" or Fraction(words[0]) <= real <= Fraction(words[-1]), (supplier, cell)
+
+    return [cell for row in rows for cell in row[2:4]]
 
 
 def expect_hundreds_of_contenders(weights, allowance):
@@ -127,6 +145,8 @@ def expect_saved(path, sent):
 server.rankings = services.sample_rankings()
 for weights in [("0.5", "0.5"), ("0.7", "0.3"), ("0.01", "0.99"), ("1", "0")]:
     expect_final(weights, 50)
+    cells = expect_both_scores(weights, 50)
+    assert cells.count("0 or more") == (len(cells) // 2 if "0" in weights else 0), cells
 
 # Part of the way through, every winner is still among the contenders.
 code, rows = run(("0.5", "0.5"), 26)
@@ -215,3 +235,7 @@ expect_final(("1000", "1000"), 500)
 Counting.more_options = "--saved large.json --as-saved"
 expect_final(("1000", "1000"), 500)
 expect_final(("1000", "1000"), 0)
+
+# Everyone wins, and each has two exact scores.
+cells = expect_both_scores(("1000", "1000"), 0)
+assert len(cells) == 100_000 and all(cell.isdigit() for cell in cells)
