@@ -102,6 +102,11 @@ fn main() -> u8 {
     }
   }
 
+  // Both scores are shown just when the buyer asked.
+  claim before report.text(_, _, both_scores) {
+    any cli.read<Options>(_, _, _, _, _) returned options { both_scores == options.both_scores }
+  }
+
   // It only exits with 0 once it has printed a final list.
   claim if result == 0 {
     (any search.run(_, _, _) returned outcome { outcome.verdict is :final(_) })

@@ -1,7 +1,7 @@
 // Puts a search's outcome into words.
 import ./knowledge { Knowledge, Side }
 import ./layout
-import ./reading { Id, Reading, Score }
+import ./reading { Entry, Id, Reading, Score }
 import ./search { Goal, Outcome, Reuse }
 import ./standings { Billionths, Candidate, Standings, Total, Winner }
 
@@ -12,7 +12,7 @@ pub fn text(outcome: Outcome, goal: Goal, both_scores: Bool = false) -> Text {
   // The table has a row for everyone in the verdict, and no bound in it is rounded.
   claim any layout.columns(rows, _) returned laid_out {
     result.contains(laid_out) and match outcome.verdict {
-      :final(winners) => lists_winners(rows, winners, both_scores)
+      :final(winners) => lists_winners(rows, winners, outcome.known, both_scores)
       :open(now) => lists_contenders(rows, now)
     }
   }
@@ -67,7 +67,7 @@ fn counts(pages: Int, lookups: Int) -> Text {
 }
 
 fn winner_rows(winners: [Winner], known: Knowledge, both_scores: Bool) -> List<List<Text>> {
-  claim lists_winners(result, winners, both_scores)
+  claim lists_winners(result, winners, known, both_scores)
 
   var rows: List<List<Text>> = if both_scores {
     [["place", "supplier", "quality", "punctuality", "score"]]
@@ -81,7 +81,7 @@ fn winner_rows(winners: [Winner], known: Knowledge, both_scores: Bool) -> List<L
 }
 
 fn winner_row(winner: Winner, known: Knowledge, both_scores: Bool) -> List<Text> {
-  claim shows_winner(result, winner, both_scores)
+  claim shows_winner(result, winner, known, both_scores)
 
   (place, id) = ("{winner.place}", winner.candidate.id)
   score = bounds(winner.candidate.low, winner.candidate.high)
@@ -91,6 +91,8 @@ fn winner_row(winner: Winner, known: Knowledge, both_scores: Bool) -> List<Text>
 
 // The list may have been settled without this score, and then only its bounds are known.
 fn score_cell(read: Reading, id: Id) -> Text {
+  claim shows_score(result, read, id)
+
   if read.edition is none { return "0 or more" }
   (low, high) = read.range(id)
   bounds(as_total(low), as_total(high))
@@ -139,9 +141,15 @@ fn edition_of(known: Knowledge, side: Side) -> Text {
 // ## Terms for claims
 // A table's first row is its heading.
 
-spec fn lists_winners(rows: [List<Text>], winners: [Winner], both_scores: Bool) -> Bool {
+spec fn lists_winners(
+  rows: [List<Text>],
+  winners: [Winner],
+  known: Knowledge,
+  both_scores: Bool,
+) -> Bool {
   rows.size == 1 + winners.size
-    and every at, winner in winners { shows_winner(rows[at + 1], winner, both_scores) }
+    and (if both_scores { rows[0] is [_, _, "quality", "punctuality", _] })
+    and every at, winner in winners { shows_winner(rows[at + 1], winner, known, both_scores) }
 }
 
 spec fn lists_contenders(rows: [List<Text>], now: Standings) -> Bool {
@@ -150,12 +158,41 @@ spec fn lists_contenders(rows: [List<Text>], now: Standings) -> Bool {
     and if now.unseen_high is some(high) { warns_of_unseen(rows[rows.size - 1], high) }
 }
 
-spec fn shows_winner(row: [Text], winner: Winner, both_scores: Bool) -> Bool {
+spec fn shows_winner(row: [Text], winner: Winner, known: Knowledge, both_scores: Bool) -> Bool {
   row.size == (if both_scores { 5 } else { 3 })
     and row is [place, id, .., score]
     and place.bytes == signed_decimal(winner.place)
     and id == winner.candidate.id
     and spells_bounds(score.bytes, winner.candidate.low, winner.candidate.high)
+    and if both_scores {
+      shows_score(row[2], known.quality, winner.candidate.id)
+        and shows_score(row[3], known.punctuality, winner.candidate.id)
+    }
+}
+
+// A score that was read is shown exactly, and any other as from 0 to the ranking's ceiling.
+spec fn shows_score(cell: Text, read: Reading, id: Id) -> Bool {
+  if read.known_score(id) is some(score) { return spells_scores(cell.bytes, score, score) }
+  if read.edition is none {
+    cell == "0 or more"
+  } else {
+    spells_scores(cell.bytes, 0, read.ceiling())
+  }
+}
+
+spec fn spells_scores(shown: [u8], low: Score, high: Score) -> Bool {
+  spells_bounds(shown, Billionths.units(low.units * 1000), Billionths.units(high.units * 1000))
+}
+
+// Whatever such a cell says of a supplier is true of the whole ranking, where one who isn't listed
+// scores 0.
+pub proof fn shown_score_is_true(cell: Text, read: Reading, id: Id, ranking: [Entry]) {
+  require shows_score(cell, read, id), read.is_true_of(ranking)
+  claim cell == "0 or more" or any low: Score {
+    any high: Score {
+      spells_scores(cell.bytes, low, high) and low <= reading.score_in(ranking, id) <= high
+    }
+  }
 }
 
 spec fn shows_contender(row: [Text], contender: Candidate) -> Bool {

@@ -36,13 +36,14 @@ pub fn Spent.total(self) -> Int { @pages + @lookups }
 
 pub fn run(services: Services, goal: Goal, take file: SavedFile?) -> Outcome {
   // However the search ends, its verdict is right for the buyer's weights and places, and for the
-  // two editions that it names. Nothing is supposed of what was saved from any other edition.
+  // two editions that it names, and so is each score that it knows. Nothing is supposed of what was
+  // saved from any other edition.
   claim every full: Editions {
     if services.quality.has_served(result.known.quality.edition, full.quality)
         and services.punctuality.has_served(result.known.punctuality.edition, full.punctuality)
         and has_saved(old file, :quality, result.known.quality.edition, full.quality)
         and has_saved(old file, :punctuality, result.known.punctuality.edition, full.punctuality) {
-      result.verdict.is_right_for(full, goal.weights, goal.places)
+      result.verdict.is_right_for(full, goal.weights, goal.places) and result.known.is_true_of(full)
     }
   }
 
