@@ -37,8 +37,19 @@ Add `--allowance 14`, and the requests run out first. It then says `Not final`, 
 | `--timeout` | 30s | how long to wait for each answer |
 | `--saved` | | a file that keeps answers between runs |
 | `--as-saved` | | use that file's answers without checking their editions |
+| `--both-scores` | | show each winner's quality and punctuality |
 
 It exits with 0 for a final list, 1 if the allowance ran out, 2 for a bad option or a file that's refused, 3 if a service failed (the contenders are still listed), and 4 if the output couldn't be written or the file couldn't be saved.
+
+## Seeing both scores
+
+With `--both-scores`, a final list also has each winner's score in each ranking, before any weight is applied, and 0 where a ranking doesn't list it:
+
+    place  supplier       quality  punctuality  score
+        1  supplier-3011  91.4     77.1         88.54
+        2  supplier-1331  88.5     72.1         85.22
+
+The option costs no requests, so it can only show what was read. If the list was settled without one of those scores, that's shown as a range, such as `0 to 62.5`. If nothing was read of a ranking, as is usual when its weight is 0, its column says `0 or more`. A list that isn't final is printed as it is without the option.
 
 ## Saving what was read
 
@@ -80,6 +91,7 @@ These are proved of the whole search, under your weights and places, however it 
 - A final list has exactly the suppliers, places and ties that reading those two editions in full would give. So no score from another edition affects it.
 - When the list is open, each supplier who belongs on it is a contender, or is within the bound for those not yet seen.
 - Each winner's and contender's real score is within its bounds.
+- With `--both-scores`, each winner's real quality and punctuality are what its row says, or within the range that it gives. A score that the search holds is given exactly.
 
 These are proved whatever the services answer:
 
@@ -92,7 +104,7 @@ These are proved whatever the services answer:
 - With a file, all that's known is handed over to be saved before each request and at the end. No request follows a save that failed, and the exit code is then 4. A file that's refused gives exit code 2, with no request, no report and no write.
 - Apart from a check, adding an answer from another edition, or one that's found to be a contradiction, empties what was read of that ranking. Any other that's added is kept under its edition's name, and honest answers are never taken for a contradiction.
 - No request follows a failure that's judged lasting, or one that's found to ask for a wait of over a minute.
-- The report begins with `Final` just when the list is final. Its table is given a row for each winner or contender, and the row for those not yet seen when there's such a bound. No bound in those rows is rounded.
+- The report begins with `Final` just when the list is final. Its table is given a row for each winner or contender, and the row for those not yet seen when there's such a bound. No bound in those rows is rounded. A winner's row has the two extra scores just when `--both-scores` is given, and the same place, id and combined score either way.
 - The command searches at most once, with the weights, places and allowance from its options, and the list that it prints is that search's report. Apart from `--help`, it only exits with 0 after printing a final list, and with 1 after printing an open one with the allowance spent.
 
 The proofs start from the options and the answers once they've been parsed, and stop at the rows of the table and at the call that saves. They don't say that a whole run ends or that printing the report never panics, and they rely on the claims of Stet's libraries.
@@ -101,6 +113,7 @@ These are only tested, against a model that reads everything, fake services that
 
 - Accepting valid options, sending each request to the right URL, reading the JSON, and that no usable answer is thrown away.
 - Laying out the table so that each id can be read back exactly, showing upper bounds once there are any, the lines that give the editions, the requests and the reused answers, and the other exit codes.
+- That `--both-scores` changes no request, and nothing in the report of a list that isn't final.
 - That a ranking's ceiling is no higher than the last score on its pages, or 0 after the last page. Generated searches are stopped at every request, and each report has to match a model of what had been answered by then.
 - The file: its JSON, which files are refused, that what's handed over is written and reads back, and that a run that changes nothing writes nothing. Generated series of runs have to match a model's reports and file.
 - Never paying twice over several runs, and that a split search makes just the requests of a whole one.

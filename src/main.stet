@@ -18,16 +18,16 @@ import ./standings { Places }
 
 // Finds the best suppliers by quality and punctuality, reading no more than it needs.
 data Options {
-  quality: cli.Setting,  // the service that ranks by quality
-  punctuality: cli.Setting,  // the service that ranks by punctuality
-  quality_weight: Weight = 0.5,  // what a quality score is multiplied by
+  quality: cli.Setting,              // the service that ranks by quality
+  punctuality: cli.Setting,          // the service that ranks by punctuality
+  quality_weight: Weight = 0.5,      // what a quality score is multiplied by
   punctuality_weight: Weight = 0.5,  // what a punctuality score is multiplied by
-  top: Places = 10,  // how many places the list has
-  allowance: Size = 500,  // the most requests to make
-  timeout: Duration = 30s,  // how long to wait for each answer
-  saved: cli.File?,  // the file that keeps answers between runs
-  as_saved: Bool,  // use the saved answers without checking their editions
-  both_scores: Bool,  // show each winner's quality and punctuality, as a range if it wasn't read
+  top: Places = 10,                  // how many places the list has
+  allowance: Size = 500,             // the most requests to make
+  timeout: Duration = 30s,           // how long to wait for each answer
+  saved: cli.File?,                  // the file that keeps answers between runs
+  as_saved: Bool,                    // use the saved answers without checking their editions
+  both_scores: Bool,                 // show each winner's quality and punctuality
 }
   where quality_weight > 0 or punctuality_weight > 0, "the weights can't both be 0",
     timeout > 0s, "--timeout must be more than 0",
