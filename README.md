@@ -86,7 +86,7 @@ The file is one JSON object, with `quality` and `punctuality` each left out if n
 
 ## What's proved, and what's only tested
 
-These are proved of the whole search, under your weights and places, however it ends and however often editions change or requests fail. They suppose only that each service's answers from the edition that the search ends with, saved or fresh, are true to one ranking, as described above. For a ranking that ends unread, they hold for any edition.
+These are proved of the whole search, under your weights and places, however it ends and however often editions change or requests fail. They suppose only that the answers from the two editions that it ends with are honest, whether saved or fresh. If a ranking ends unread, they hold whatever is in it.
 
 - A final list has exactly the suppliers, places and ties that reading those two editions in full would give. So no score from another edition affects it.
 - When the list is open, each supplier who belongs on it is a contender, or is within the bound for those not yet seen.
@@ -95,17 +95,24 @@ These are proved of the whole search, under your weights and places, however it 
 
 These are proved whatever the services answer:
 
-- Before each request, the bounds from all that has been read are found to leave the list open. Those bounds take a missing score to be anything from 0 to its ranking's ceiling, and are no wider.
-- The function that chooses each request never picks a known score or a ranking that has been read to its end. Nor does it pick a ranking whose weight or ceiling is 0, while the other could still narrow a bound.
+- A request is only made while the bounds leave the list open. Those bounds take a missing score to be anything from 0 to its ranking's *ceiling*, the most that a supplier further down could score.
+- No more requests are made than the allowance, and every try is counted. The search only stops with the list open if the allowance is spent, or it reports a failed service or a failed save.
+- No request follows a failure that's judged not worth another try, or that's read as asking for a wait of over a minute.
 - The search never panics, and judging the list and choosing a request always end.
-- No more requests are made than the allowance, and the search counts every try. It only stops with the list open if the allowance is spent or it reports a failed service or a failed save.
-- Without `--as-saved`, the search only ends with an edition that its service gave in this run, when asked for its first page with no edition named. With it, the first request is chosen from all that was saved.
-- Saved answers are only accepted if all of a ranking's are from one edition, and none of them is left out. A check that confirms the edition keeps every saved score, and an honest one is never taken for a contradiction.
-- With a file, all that's known is handed over to be saved before each request and at the end. No request follows a save that failed, and the exit code is then 4. A file that's refused gives exit code 2, with no request, no report and no write.
-- Apart from a check, adding an answer from another edition, or one that's found to be a contradiction, empties what was read of that ranking. Any other that's added is kept under its edition's name, and honest answers are never taken for a contradiction.
-- No request follows a failure that's judged lasting, or one that's found to ask for a wait of over a minute.
-- The report begins with `Final` just when the list is final. Its table is given a row for each winner or contender, and the row for those not yet seen when there's such a bound. No bound in those rows is rounded. A winner's row has the two extra scores just when `--both-scores` is given, and the same place, id and combined score either way.
-- The command searches at most once, with the weights, places and allowance from its options, and the list that it prints is that search's report. Apart from `--help`, it only exits with 0 after printing a final list, and with 1 after printing an open one with the allowance spent.
+- Without `--as-saved`, the search only ends with an edition that its service gave as the current one in this run. With it, all that was saved counts by the first request.
+- With a file, all that's known is handed over to be saved before each request and at the end. No request follows a save that failed, and the exit code is then 4.
+- A file that's refused at the start gives exit code 2, with no request, no report and no write.
+- The report begins with `Final` just when the list is final. Its table gets a row for each winner or contender, and one for those not yet seen if they could still win. No number in those rows is rounded.
+- A winner's row has the two extra scores just when `--both-scores` is given, and the same place, id and combined score either way.
+- The command searches at most once, with the weights, places and allowance from its options, and prints that search's report. Apart from `--help`, it only exits with 0 after printing a final list, and with 1 after printing an open one with the allowance spent.
+
+These are proved of single steps. That the command takes each step when it should, and uses its result, is only tested:
+
+- Choosing a request never picks a known score, or a ranking that has been read to its end. Nor does it pick a ranking whose weight or ceiling is 0, while the other could still narrow a bound.
+- Loading a ranking's saved answers leaves none out, and fails if they mix editions.
+- A check that confirms the edition keeps every saved score.
+- Any other answer is kept, unless it's from another edition or is found to be a contradiction. Then all that was read of that ranking is dropped.
+- An honest answer from a service, including a check, is never taken for a contradiction.
 
 The proofs start from the options and the answers once they've been parsed, and stop at the rows of the table and at the call that saves. They don't say that a whole run ends or that printing the report never panics, and they rely on the claims of Stet's libraries.
 
@@ -115,9 +122,9 @@ These are only tested, against a model that reads everything, fake services that
 - Laying out the table so that each id can be read back exactly, showing upper bounds once there are any, the lines that give the editions, the requests and the reused answers, and the other exit codes.
 - That `--both-scores` changes no request, and nothing in the report of a list that isn't final.
 - That a ranking's ceiling is no higher than the last score on its pages, or 0 after the last page. Generated searches are stopped at every request, and each report has to match a model of what had been answered by then.
-- The file: its JSON, which files are refused, that what's handed over is written and reads back, and that a run that changes nothing writes nothing. Generated series of runs have to match a model's reports and file.
+- The file: its JSON, which files are refused, that what's handed over is written and reads back, that a failed write is noticed, and that a run that changes nothing writes nothing. Generated series of runs have to match a model's reports and file.
 - Never paying twice over several runs, and that a split search makes just the requests of a whole one.
 - Runs that are killed, lose power, meet a failing disk or overlap, in simulation. Overlapping runs are also tried for real.
 - Retries: which statuses and failures may pass, reading Retry-After, counting the tries in a row, and really waiting. Only the function that chooses each wait is proved.
-- Noticing a service that contradicts itself. One that's wrong without contradicting what was read can't be noticed, and lookups aren't counted against its total.
-- The choice between a page and a lookup, which is an estimate, and can cost requests but not change the list. On 21 mixes of data and weights, it spends at most two more than the better of only paging and always looking up, and often far fewer. Where most of a ranking is tied above 0, it can spend several times as many.
+- Noticing a service that contradicts itself. One that's wrong without contradicting what was read can't be noticed, and lookups aren't counted against its total. A check only sees the first page, so it misses a later score that has changed under the same edition name.
+- The choice between a page and a lookup, which is an estimate. A poor choice can't change a final list, but it can use up the allowance. On 21 tested mixes of data and weights, it spends at most two requests more than the better of only paging and always looking up. Where most of a ranking is tied above 0, it can spend several times as many. Where a ranking's scores are crowded at the top, it can spend far more than reading both in full: 3,142 requests against 200 in one case (see REVIEWS.md).
