@@ -1,7 +1,7 @@
 # Notes
 
 ## Open questions about the spec
-- **May `--both-scores` spend requests on a winner's score that hasn't been read?** We take it not to, since rule 2 allows no request once the list is settled. That column then shows what's known, such as `0 to 62.5`, even if the ranking would turn out not to list the winner. The alternative is to make an exception to rule 2 and look those scores up, at one request each, and one more for a ranking that's unread.
+None.
 
 ## Rules that must always hold
 1. A list that's called final is the one I'd get by reading both rankings in full: the same suppliers, in the same places, with the same ties.
@@ -24,7 +24,7 @@
 - The services have the API that README.md defines.
 - Suppliers with equal combined scores share a place, and everyone tied for the last place is listed, so a list can be longer than asked.
 - The list is its suppliers, their order and their ties. No request is spent just to learn a winner's exact score, so a score may be shown as a range.
-- With `--both-scores`, a score that hasn't been read is shown as a range from 0 to the last score on that ranking's pages. It's `0` if those pages have ended or reached 0, and `0 or more` if the ranking is unread, which includes a saved one that wasn't checked.
+- `--both-scores` spends no request. A score that hasn't been read is shown as a range from 0 to the last score on that ranking's pages, even if the ranking would turn out not to list the winner. It's `0` if those pages have ended or reached 0, and `0 or more` if the ranking is unread, which includes a saved one that wasn't checked.
 - A supplier that only one service ranks scores 0 in the other ranking, and can still win.
 - A page and a lookup each cost one request.
 - The plan guesses that unread scores keep falling, so it pages through a long tie where lookups might have ended the search. With 5,000 suppliers all tied on quality, it takes 40 requests where about 13 would do.

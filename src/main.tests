@@ -9,7 +9,7 @@ import server/scenarios {
 }
 import ./knowledge { Thousandths }
 import ./model { Bounds, Drawn, Small, Supplier, Told }
-import ./reading { Lookup, Millionths, Page }
+import ./reading { Entry, Lookup, Millionths, Page }
 import ./standings { Billionths }
 
 with scenarios
@@ -1399,5 +1399,131 @@ test "the help describes --both-scores" {
   with_services(() => {
     line = run_command("--help").stdout.lines().filter(each => each.contains("--both-scores"))
     expect line is [only] and only.contains("each winner's quality and punctuality")
+  })
+}
+
+// ## Lists that a few more answers would settle
+
+// Returns one ranking's part of a file. Each page is written as "acme 99, bolt 5", and so are the
+// lookups.
+fn part_read(name: Str, total: Size, pages: [Str], lookups: Str = "") -> SavedRanking {
+  edition = if name == "quality" { "2027-01" } else { "week-1" }
+  var read = List<Page>()
+  for page in pages {
+    offset = read.sum(each => each.entries.size)
+    read.push(Page { edition, total, offset, entries: entries_in(page) })
+  }
+
+  SavedRanking {
+    service: codec.hex(sha256.sha256("http://127.0.0.1:9/{name}")),
+    pages: read,
+    lookups: entries_in(lookups).map(each => Lookup { edition, id: each.id, score: each.score }),
+  }
+}
+
+fn entries_in(listed: Str) -> List<Entry> {
+  listed.split_text(", ").filter_map(entry => {
+    (id, score) = entry.cut(' ')
+    digits = try score
+    Entry { id, score: Millionths.read(digits) else panic("{digits} isn't a score") }
+  })
+}
+
+test "two newcomers are the only contenders, and two lookups settle their list" {
+  options = "--as-saved --quality-weight 0.8 --punctuality-weight 0.2 --top 1"
+  quality = part_read("quality", 5002, ["new0 100, new1 100, s47 49.99"])
+  pages: [Str] = ["s0 100, s1 99.8, s2 99.6004"]
+  with_services(() => {
+    open = """
+      Not final: the allowance ran out. These could be among the best 1.
+
+      contender  score
+      new0       80 to 99.92008
+      new1       80 to 99.92008
+
+      Editions: quality 2027-01, punctuality week-1
+      Requests: 0 of 0 (0 pages, 0 lookups)
+      Reused: 2 pages, 0 lookups (editions not checked)
+
+      """
+    before = Saved { quality, punctuality: part_read("punctuality", 5000, pages) }
+    expect offline("{options} --allowance 0", json.encode(before))
+      == CommandResult { exit_code: 1, stdout: open }
+
+    settled = """
+      Final: the best 1, with ties.
+
+      place  supplier  score
+          1  new0      80
+          1  new1      80
+
+      Editions: quality 2027-01, punctuality week-1
+      Requests: 0 of 500 (0 pages, 0 lookups)
+      Reused: 2 pages, 2 lookups (editions not checked)
+
+      """
+    after = Saved { quality, punctuality: part_read("punctuality", 5000, pages, "new0 0, new1 0") }
+    expect offline(options, json.encode(after)) == CommandResult { stdout: settled }
+  })
+}
+
+test "one contender's score is a range, and a ranking's last page settles the list" {
+  quality = part_read("quality", 5, ["s4 80, s3 60", "s2 40, s1 20"])
+  pages: [Str] = ["s0 100, s1 99.2", "s2 93.6, s3 78.4", "s4 48.8"]
+  with_services(() => {
+    open = """
+      Not final: the allowance ran out. These could be among the best 2.
+
+      contender  score
+      s3         69.2
+      s2         66.8
+      s4         40 to 79.2
+
+      Editions: quality 2027-01, punctuality week-1
+      Requests: 0 of 0 (0 pages, 0 lookups)
+      Reused: 4 pages, 0 lookups (editions not checked)
+
+      """
+    before = Saved { quality, punctuality: part_read("punctuality", 5, pages[..2]) }
+    expect offline("--as-saved --top 2 --allowance 0", json.encode(before))
+      == CommandResult { exit_code: 1, stdout: open }
+
+    settled = """
+      Final: the best 2, with ties.
+
+      place  supplier  score
+          1  s3        69.2
+          2  s2        66.8
+
+      Editions: quality 2027-01, punctuality week-1
+      Requests: 0 of 500 (0 pages, 0 lookups)
+      Reused: 5 pages, 0 lookups (editions not checked)
+
+      """
+    after = Saved { quality, punctuality: part_read("punctuality", 5, pages) }
+    expect offline("--as-saved --top 2", json.encode(after)) == CommandResult { stdout: settled }
+  })
+}
+
+test "a saved list that's settled leaves an unread score as a range" {
+  file = Saved {
+    quality: part_read("quality", 3, ["acme 99, bolt 5"]),
+    punctuality: part_read("punctuality", 3, ["bolt 20, cogs 19"]),
+  }
+
+  with_services(() => {
+    expected = """
+      Final: the best 1, with ties.
+
+      place  supplier  quality  punctuality  score
+          1  acme      99       0 to 19      49.5 to 59
+
+      Editions: quality 2027-01, punctuality week-1
+      Requests: 0 of 500 (0 pages, 0 lookups)
+      Reused: 2 pages, 0 lookups (editions not checked)
+
+      """
+    expect offline("--as-saved --top 1 --both-scores", json.encode(file))
+      == CommandResult { stdout: expected }
   })
 }
