@@ -1527,3 +1527,48 @@ test "a saved list that's settled leaves an unread score as a range" {
       == CommandResult { stdout: expected }
   })
 }
+
+// ## What a search may cost
+
+// Expects the right list in at most this many requests. The suppliers' scores are in millionths.
+fn expect_final_within(requests: Int, weights: (Int, Int), suppliers: [Supplier]) {
+  (Peers.suppliers, Peers.point, Peers.page_size) = (suppliers, 0.000001, 50)
+  with_services(() => {
+    run = best(
+      "--allowance {requests} --quality-weight {Thousandths.units(weights.0)}"
+        + " --punctuality-weight {Thousandths.units(weights.1)}"
+    )
+    expect run.exit_code == 0 and places_in(run) == model_places(suppliers, weights, 10)
+  })
+}
+
+fn millionths(score: F64, places: Int = 6) -> Int {
+  (Millionths.read(score.to_fixed(places)) else panic("{score} isn't a score")).units
+}
+
+test "it doesn't look up everyone when a ranking is crowded at the top" with Peers = Rankings {} {
+  set_time_limit(120s)
+  (power, places, weights, requests) = each((3, 2, (500, 500), 420), (2, 6, (800, 200), 420))
+  expect_final_within(requests, weights, List.filled_by(5000, i => Supplier {
+    id: "s{i}",
+    quality: millionths(F64(i) / 50.0),
+    punctuality: millionths(100.0 - 100.0 * (F64(i) / 5000.0).powi(power), places),
+  }))
+}
+
+test "it doesn't page through a ranking in search of twelve newcomers" with Peers = Rankings {} {
+  established = List.filled_by(5000, i => Supplier {
+    id: "s{i}",
+    quality: millionths(F64(2017 * i % 5000) / 100.0),
+    punctuality: millionths(100.0 * 0.998.powi(i)),
+  })
+
+  apart = each(0.0, 0.01)
+  newcomers = List.filled_by(12, n => Supplier {
+    id: "new{n}",
+    quality: millionths(100.0 - apart * F64(n)),
+    punctuality: none,
+  })
+
+  expect_final_within(48, (800, 200), established + newcomers)
+}
