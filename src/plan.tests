@@ -1,7 +1,7 @@
 import random
 import ./knowledge { Thousandths, Weights }
-import ./model { Supplier }
-import ./reading { Lookup }
+import ./model { Small, Supplier }
+import ./reading { Entry, Lookup }
 
 fn falling(pages_left: F64, flat_pages: F64 = 0.0) -> Trend {
   Trend { pages_left, fall_per_page: 1.0, flat_pages }
@@ -60,12 +60,28 @@ fn plain_question(known: Knowledge, now: Standings, looks_up: Bool) -> Question 
   }
 }
 
+// Two services that never fail or change. In each pair, the first is the quality service's.
+data Steady { rankings: [List<Entry>; 2], page_sizes: [Size; 2] }
+
+fn Steady.of(suppliers: [Supplier], page_sizes: [Size; 2]) -> Steady {
+  quality = model.ranking(suppliers, each => each.quality)
+  Steady { rankings: [quality, model.ranking(suppliers, each => each.punctuality)], page_sizes }
+}
+
+fn Steady.answer(self, question: Question, edit known: Knowledge) {
+  entries = @rankings[Int(question.side)][..]
+  edit read = known.reading(question.side)
+  if question.lookup is some(id) {
+    score = entries.first_where(entry => entry.id == id)?.score else 0
+    read.add_lookup(Lookup { edition: "mon", id, score })
+  } else {
+    read.add_page(model.page(entries, "mon", read.depth(), @page_sizes[Int(question.side)]))
+  }
+}
+
 // Returns how many requests it takes to settle the best ten, with 20 entries to a page.
 fn cost(suppliers: [Supplier], quality_weight: Int, strategy: Strategy) -> Int {
-  rankings = [
-    model.ranking(suppliers, each => each.quality),
-    model.ranking(suppliers, each => each.punctuality),
-  ]
+  services = Steady.of(suppliers, [20, 20])
   var known = Knowledge.new(Weights { quality: Thousandths(quality_weight), punctuality: 1 })
   var requests = 0
   while known.verdict(10) is :open(now) {
@@ -75,15 +91,7 @@ fn cost(suppliers: [Supplier], quality_weight: Int, strategy: Strategy) -> Int {
       :eager_lookups => plain_question(known, now, true)
     }
 
-    entries = rankings[Int(question.side)][..]
-    edit read = known.reading(question.side)
-    if question.lookup is some(id) {
-      score = entries.first_where(entry => entry.id == id)?.score else 0
-      read.add_lookup(Lookup { edition: "mon", id, score })
-    } else {
-      read.add_page(model.page(entries, "mon", read.depth(), 20))
-    }
-
+    services.answer(question, edit known)
     requests += 1
   }
 
@@ -123,4 +131,106 @@ test "a flat tail costs no more than looking up everyone whom it leaves in doubt
 
   // The plan can't know that the tail stays flat, and each of its points puts one more in doubt.
   expect cost(suppliers, 1, :planned) <= cost(suppliers, 1, :eager_lookups) + 2 + tail
+}
+
+// ## The limit on a run's requests
+
+// How a ranking's scores fall. Most of these don't go on as they begin.
+type Curve = straight | crowded | decaying | steps | cliff | ledge
+
+// `down` goes from 0 at the top of the ranking to 1 at its end.
+fn Curve.score(self, down: F64) -> Int {
+  share = match self {
+    :straight => 1.0 - down
+    :crowded => 1.0 - down.powi(3)
+    :decaying => (-10.0 * down).exp()
+    :steps => 1.0 - (down * 5.0).floor() / 5.0
+    :cliff => (if down < 0.8 { 1.0 } else { 0.2 }) - down / 100.0
+    :ledge => 0.5 + (-20.0 * down).exp() / 2.0
+  }
+
+  (share * 100_000.0).to_int() else panic("a share is from 0 to 1")
+}
+
+type Relation = same | reversed | shuffled
+type Newcomers = Int where 0 <= it <= 15
+
+data Market {
+  curves: (Curve, Curve),
+  relation: Relation,
+  newcomers: (Newcomers, Newcomers),  // These lead one ranking, and aren't in the other.
+  page_sizes: (Small, Small),
+}
+
+fn Market.services(self) -> Steady {
+  var suppliers = List.filled_by(400, n => {
+    other = match @relation {
+      :same => n
+      :reversed => 399 - n
+      :shuffled => n * 157 % 400
+    }
+
+    Supplier {
+      id: "s{n}",
+      quality: @curves.0.score(F64(n) / 400.0),
+      punctuality: @curves.1.score(F64(other) / 400.0),
+    }
+  })
+
+  for n in 0..@newcomers.0 {
+    suppliers.push(Supplier { id: "q{n}", quality: 250_000, punctuality: none })
+  }
+
+  for n in 0..@newcomers.1 {
+    suppliers.push(Supplier { id: "p{n}", quality: none, punctuality: 250_000 - 100 * n })
+  }
+
+  sizes: [Size; 4] = [4, 7, 20, 50]
+  Steady.of(suppliers, [sizes[@page_sizes.0], sizes[@page_sizes.1]])
+}
+
+fn Steady.full_read(self) -> Int {
+  @rankings[0].size.ceil_div(@page_sizes[0]) + @rankings[1].size.ceil_div(@page_sizes[1])
+}
+
+type Tenths = Int where 0 <= it <= 10
+type SomePlaces = Int where 1 <= it <= 20
+data Search { quality_weight: Tenths, places: SomePlaces }
+
+// Makes each search with all that the earlier ones read, as with a saved file, and expects none to
+// cost more than twice a sure finish, plus 20.
+fn expect_the_limit(
+  services: Steady,
+  searches: [Search],
+  choose: fn(Knowledge, Standings, Places) -> Question,
+) {
+  var known = Knowledge.new(Weights { quality: 1, punctuality: 1 })
+  for search in searches {
+    known.weights = Weights {
+      quality: Thousandths(search.quality_weight),
+      punctuality: Thousandths(10 - search.quality_weight),
+    }
+
+    var requests = 0, limit = 2 * services.full_read() + 20
+    while known.verdict(search.places) is :open(now) {
+      // A run that began here, from a file, would make the same requests after its two checks. So
+      // this is a tighter limit than that of the run so far.
+      if now.unseen_high is none {
+        ranges = now.contenders.count(each => each.low < each.high)
+        limit = min(limit, requests + 2 * ranges + 20 - 2)
+      }
+
+      services.answer(choose(known, now, search.places), edit known)
+      requests += 1
+      expect requests <= limit
+    }
+  }
+}
+
+test "no run makes more than twice the requests of a sure finish, plus 20" (
+  drawn: Market,
+  searches: [Search; 3],
+) {
+  set_time_limit(120s)
+  expect_the_limit(drawn.services(), searches, next_question)
 }
