@@ -41,6 +41,15 @@ Add `--allowance 14`, and the requests run out first. It then says `Not final`, 
 
 It exits with 0 for a final list, 1 if the allowance ran out, 2 for a bad option or a file that's refused, 3 if a service failed (the contenders are still listed), and 4 if the output couldn't be written or the file couldn't be saved.
 
+## What a run can cost
+
+Choosing between a page and a lookup is a guess, so there's a limit: **a run makes at most twice the requests of any sure finish, plus 20.** A *sure finish* is either of these:
+
+- the requests that reading both rankings in full takes;
+- at any point when nobody unseen could win, the run's requests so far, plus one for each contender whose score is still a range.
+
+That holds with or without a saved file, for services that don't fail or change their edition or page size.
+
 ## Seeing both scores
 
 With `--both-scores`, a final list also has each winner's score in each ranking, before any weight is applied, and 0 where a ranking doesn't list it:
@@ -127,4 +136,5 @@ These are only tested, against a model that reads everything, fake services that
 - Runs that are killed, lose power, meet a failing disk or overlap, in simulation. Overlapping runs are also tried for real.
 - Retries: which statuses and failures may pass, reading Retry-After, counting the tries in a row, and really waiting. Only the function that chooses each wait is proved.
 - Noticing a service that contradicts itself. One that's wrong without contradicting what was read can't be noticed, and lookups aren't counted against its total. A check only sees the first page, so it misses a later score that has changed under the same edition name.
-- The choice between a page and a lookup, which is an estimate. A poor choice can't change a final list, but it can use up the allowance. On 21 tested mixes of data and weights, it spends at most two requests more than the better of only paging and always looking up. Where most of a ranking is tied above 0, it can spend several times as many. Where a ranking's scores are crowded at the top, it can spend far more than reading both in full: 3,142 requests against 200 in one case (see REVIEWS.md).
+- The limit of twice a sure finish, plus 20. Generated series of searches have to keep it, both with the real guesses and with deliberately bad ones.
+- The choice between a page and a lookup within that limit. A poor choice can't change a final list. On 21 tested mixes of data and weights, it spends at most two requests more than the better of only paging and always looking up. Where most of a ranking is tied above 0, it can spend several times as many.

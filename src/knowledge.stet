@@ -16,6 +16,11 @@ pub data Readings { quality: Reading, punctuality: Reading }
 
 pub type Verdict = final(List<Winner>) | open(Standings)
 
+pub table Side.other(self) -> Side {
+  :quality     => :punctuality
+  :punctuality => :quality
+}
+
 pub fn Weights.of(self, side: Side) -> Weight {
   match side {
     :quality => @quality

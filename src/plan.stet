@@ -1,5 +1,6 @@
-// Chooses the next request. A poor choice can waste requests, but can't change the list.
+// Chooses the next request. A poor guess can't change the list, and leeway.stet limits its cost.
 import ./knowledge { Knowledge, Side }
+import ./leeway
 import ./reading { Id }
 import ./standings { Candidate, Places, Standings }
 import ./trend { Trend }
@@ -40,19 +41,27 @@ pub fn next_question(known: Knowledge, now: Standings, places: Places) -> Questi
   doubts = doubts_among(now.contenders, known)
   cutoff = likely_cutoff(now, doubts, places)
   blocking = doubts.filter(doubt => doubt.is_blocking)
+  may_guess = leeway.remains(known, now)
 
   // Only pages can rule out a supplier that hasn't been seen. They come first, since they may bring
   // the missing scores for nothing.
-  if now.unseen_high is some(high) and F64(high) >= cutoff { return steepest_page(known) }
+  if now.unseen_high is some(high) and (F64(high) >= cutoff or not may_guess) {
+    return steepest_page(known)
+  }
+
   leader = blocking.max_by(doubt => doubt.high) else return steepest_page(known)
 
   margins = blocking
     .filter(doubt => doubt.side == leader.side and doubt.high >= min(cutoff, leader.high))
     .map(doubt => doubt.high - cutoff)
-  if is_paging_cheaper(margins, trend_of(known, leader.side)) {
-    return Question { side: leader.side }
+  should_page = if may_guess {
+    is_paging_cheaper(margins, trend_of(known, leader.side))
+  } else {
+    // The rest of the pages and a lookup for each are both sure to end this ranking's doubts.
+    known.reading(leader.side).pages_left() <= doubts.count(doubt => doubt.side == leader.side)
   }
 
+  if should_page { return Question { side: leader.side } }
   Question { side: leader.side, lookup: leader.id }
 }
 

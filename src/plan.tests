@@ -234,3 +234,33 @@ test "no run makes more than twice the requests of a sure finish, plus 20" (
   set_time_limit(120s)
   expect_the_limit(drawn.services(), searches, next_question)
 }
+
+// Ways to guess as badly as possible.
+type Habit = page(Side) | look_up_the_least_likely
+
+fn Habit.question(self, known: Knowledge, now: Standings) -> Question? {
+  if not leeway.remains(known, now) or Side.all.any(side => known.needs_first_page(side)) {
+    return none
+  }
+
+  if self is :page(side) {
+    return if known.reading(side).is_complete() { none } else { Question { side } }
+  }
+
+  doubts = doubts_among(now.contenders, known)
+  last = try doubts.min_by(doubt => doubt.high)
+  Question { side: last.side, lookup: last.id }
+}
+
+test "the limit holds however badly the leeway is used" (
+  drawn: Market,
+  searches: [Search; 2],
+  habits: [Habit; 3],
+) {
+  set_time_limit(120s)
+  var turn = 0
+  expect_the_limit(drawn.services(), searches, (known, now, places) => {
+    turn += 1
+    habits[turn % 3].question(known, now) else next_question(known, now, places)
+  })
+}

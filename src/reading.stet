@@ -39,7 +39,7 @@ pub type Reading {
   pub readonly top: List<Entry> = [],       // These are the pages' entries, in order.
   pub readonly page_ends: List<Size> = [],  // This is the depth after each page.
   pub readonly paged: Map<Id, Score> = Map(),
-  looked_up: Map<Id, Score> = Map(),
+  pub readonly looked_up: Map<Id, Score> = Map(),
 
   // How many of its answers an earlier run paid for.
   pub readonly reused_pages: Size = 0,
@@ -113,6 +113,19 @@ pub fn Reading.is_complete(self) -> Bool { @edition is not none and @depth() == 
 pub fn Reading.ceiling(self) -> Score {
   if @is_complete() { 0 } else { @top.last()?.score else max_score }
 }
+
+// Returns what the ceiling was when this many entries had been read.
+pub fn Reading.ceiling_at(self, depth: Size) -> Score {
+  if depth == @depth() { @ceiling() } else { @top[..depth].last()?.score else max_score }
+}
+
+// Returns how many more pages the ranking has, going by those so far, or 0 if it's unread.
+pub fn Reading.pages_left(self) -> Size {
+  if @page_ends.is_empty() or @top.is_empty() or @depth() >= @total { return 0 }
+  (@total - @depth()).ceil_div(@depth().ceil_div(@page_ends.size))
+}
+
+pub fn Reading.page_count(self) -> Int { @page_ends.size + @pages_left() }
 
 pub fn Reading.known_score(self, id: Id) -> Score? { @paged.get(id) else @looked_up.get(id) }
 

@@ -20,7 +20,7 @@ pub fn of(read: Reading, weight: Weight) -> Trend {
   top = read.top[..]
   last = top.size - 1
   page_size = F64(top.size) / F64(read.page_ends.size)
-  pages_left = (F64(read.total - top.size) / page_size).ceil()
+  pages_left = F64(read.pages_left())
 
   // Scores often drop fastest at the very top, so the later half is the better guide. If that's
   // all tied, all we know is that the ceiling is 0 after the last page.
