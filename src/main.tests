@@ -1548,7 +1548,7 @@ fn millionths(score: F64, places: Int = 6) -> Int {
 
 test "it doesn't look up everyone when a ranking is crowded at the top" with Peers = Rankings {} {
   set_time_limit(120s)
-  (power, places, weights, requests) = each((3, 2, (500, 500), 420), (2, 6, (800, 200), 420))
+  (power, places, weights, requests) = each((3, 2, (500, 500), 149), (2, 6, (800, 200), 127))
   expect_final_within(requests, weights, List.filled_by(5000, i => Supplier {
     id: "s{i}",
     quality: millionths(F64(i) / 50.0),
@@ -1570,5 +1570,5 @@ test "it doesn't page through a ranking in search of twelve newcomers" with Peer
     punctuality: none,
   })
 
-  expect_final_within(48, (800, 200), established + newcomers)
+  expect_final_within(14, (800, 200), established + newcomers)
 }

@@ -86,11 +86,7 @@ fn doubts_among(contenders: [Candidate], known: Knowledge) -> List<Doubt> {
     known.can_narrow(doubt.side) and known.reading(doubt.side).known_score(doubt.id) is none
   }
 
-  spreads = Side.all.map(side => {
-    widest = F64(known.reading(side).ceiling()) * F64(known.weights.of(side))
-    min(trend_of(known, side).fall_to_end(), widest)
-  })
-
+  spreads = Side.all.map(side => trend_of(known, side).fall_to_end())
   var doubts = List<Doubt>(), highest_below: standings.Total? = none
   for at, each in reverse contenders {
     if not each.is_exact() {

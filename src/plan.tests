@@ -4,7 +4,7 @@ import ./model { Small, Supplier }
 import ./reading { Entry, Lookup }
 
 fn falling(pages_left: F64, flat_pages: F64 = 0.0) -> Trend {
-  Trend { pages_left, fall_per_page: 1.0, flat_pages }
+  Trend { pages_left, fall_per_page: 1.0, flat_pages, ceiling: 100.0 }
 }
 
 test "pages win if they rule out more contenders than they cost" {
@@ -213,11 +213,12 @@ fn expect_the_limit(
 
     var requests = 0, limit = 2 * services.full_read() + 20
     while known.verdict(search.places) is :open(now) {
-      // A run that began here, from a file, would make the same requests after its two checks. So
-      // this is a tighter limit than that of the run so far.
+      // A run that began here, from a file, would make the same requests after its checks. So this
+      // is a tighter limit than that of the run so far.
       if now.unseen_high is none {
         ranges = now.contenders.count(each => each.low < each.high)
-        limit = min(limit, requests + 2 * ranges + 20 - 2)
+        checks = Side.all.count(side => known.reading(side).edition is not none)
+        limit = min(limit, requests + 2 * ranges + 20 - checks)
       }
 
       services.answer(choose(known, now, search.places), edit known)

@@ -9,12 +9,16 @@ pub data Trend {
   fall_per_page: F64,
   // How many more pages a run of tied scores goes on for, before they fall at all.
   flat_pages: F64,
+  // The most that an unread score can add to a combined one.
+  ceiling: F64,
+  // How far below that, on average, lookups have found the scores that are further down.
+  fall_to_lookups: F64 = 0.0,
 }
 
 // A ranking that's complete or unread has nothing to go by, and is expected not to fall.
 pub fn of(read: Reading, weight: Weight) -> Trend {
   if read.is_complete() or read.depth() == 0 {
-    return Trend { pages_left: 0.0, fall_per_page: 0.0, flat_pages: 0.0 }
+    return Trend { pages_left: 0.0, fall_per_page: 0.0, flat_pages: 0.0, ceiling: 0.0 }
   }
 
   top = read.top[..]
@@ -33,10 +37,29 @@ pub fn of(read: Reading, weight: Weight) -> Trend {
 
   // A run of ties is taken to be half over.
   tied = last - top.partition_point(entry => entry.score > top[last].score)
-  Trend { pages_left, fall_per_page: fall * F64(weight), flat_pages: F64(tied) / page_size }
+
+  // The average counts one more drop of 0, so that a single unlucky lookup doesn't set the trend.
+  drops = read.looked_up.map((_, score) => F64(top[last].score - score)).filter(drop => drop > 0.0)
+  mean_drop = drops.sum() / F64(drops.size + 1)
+  Trend {
+    pages_left,
+    fall_per_page: fall * F64(weight),
+    flat_pages: F64(tied) / page_size,
+    ceiling: F64(top[last].score) * F64(weight),
+    fall_to_lookups: mean_drop * F64(weight),
+  }
 }
 
-pub fn Trend.fall_after(self, pages: F64) -> F64 { max(pages - @flat_pages, 0.0) * @fall_per_page }
+pub fn Trend.fall_after(self, pages: F64) -> F64 {
+  straight = max(pages - @flat_pages, 0.0) * @fall_per_page
+  if @fall_per_page <= @ceiling / @pages_left { return straight }
 
-// How far below its upper bound a score from the unread part is likely to be, at most.
-pub fn Trend.fall_to_end(self) -> F64 { @pages_left * @fall_per_page }
+  // At this rate the scores would pass 0 before the last page, so they must level off.
+  @ceiling * (1.0 - (-straight / @ceiling).exp())
+}
+
+// How far below its upper bound a score from the unread part is likely to be, at most. Pages that
+// are crowded at the top hide a later drop, which only lookups show.
+pub fn Trend.fall_to_end(self) -> F64 {
+  min(max(@pages_left * @fall_per_page, @fall_to_lookups), @ceiling)
+}

@@ -148,6 +148,9 @@ for weights in [("0.5", "0.5"), ("0.7", "0.3"), ("0.01", "0.99"), ("1", "0")]:
     cells = expect_both_scores(weights, 50)
     assert cells.count("0 or more") == (len(cells) // 2 if "0" in weights else 0), cells
 
+# This is the first example in README.md.
+expect_final(("0.8", "0.2"), 29)
+
 # Part of the way through, every winner is still among the contenders.
 code, rows = run(("0.5", "0.5"), 26)
 assert code == 1 and Counting.requests == 26
