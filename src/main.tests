@@ -25,6 +25,7 @@ shared type Rankings {
   suppliers: List<Supplier> = [],
   revisions: List<Revision> = [],
   keeps_old_editions: Bool = false,
+  turns: Map<Text, List<Text>> = Map(),  // Such a service answers from these editions, in rotation.
   page_size: Size = 2,
   point: Millionths = 1,
   requests: Size = 0,
@@ -44,6 +45,11 @@ Rankings is Peers {
       @revisions.find_last_where(each => each.peer == request.peer and each.after <= @requests)
     var edition = if latest is some(at) { "e{at + 1}" } else { "e0" }
     if @keeps_old_editions and request.query.get("edition") is some(asked) { edition = asked }
+    if edit @turns.get(request.peer) is some(editions) {
+      edition = editions.remove(0)
+      editions.push(edition)
+    }
+
     @requests += 1
     @arrivals.push(request.at)
     subject = request.query.get("id") else request.query["offset"]
@@ -1571,4 +1577,31 @@ test "it doesn't page through a ranking in search of twelve newcomers" with Peer
   })
 
   expect_final_within(14, (800, 200), established + newcomers)
+}
+
+// ## Editions that keep changing
+
+test "a service that answers from two editions in turn fails at the fifth change"
+    with Peers = Rankings { suppliers: six(), revisions: [acme_slips(999)] } {
+  Peers.turns["quality"] = ["e0", "e1"]
+  allowance = each(11, 500)
+  with_services(() => {
+    expected = """
+      Not final: the quality service failed. These could be among the best 10.
+
+      contender              score
+      bolt                   45.5 or more
+      acme                   45 or more
+      (anyone not yet seen)  any
+
+      Editions: quality (unread), punctuality e0
+      Requests: 11 of {allowance} (11 pages, 0 lookups)
+
+      """
+    expect best("--allowance {allowance}") == CommandResult {
+      exit_code: 3,
+      stdout: expected,
+      stderr: "best-ten: the quality service: its edition keeps changing\n",
+    }
+  })
 }
