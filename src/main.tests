@@ -37,10 +37,13 @@ shared type Rankings {
   unchecked: [Told; 2] = [Told {}, Told {}],  // This is saved, but doesn't count yet.
   earlier_requests: Size = 0,  // These were made before this run.
   repeats: Size = 0,  // These asked for something that had been told, and still counted.
+  changes: [Size; 2] = [0, 0],  // This run's answers that undid what was told, apart from checks.
 }
 
 Rankings is Peers {
   fn respond(edit self, request: PeerRequest) -> FakeResponse {
+    expect @changes.all(count => count < 5)  // No request follows a ranking's fifth change.
+
     latest =
       @revisions.find_last_where(each => each.peer == request.peer and each.after <= @requests)
     var edition = if latest is some(at) { "e{at + 1}" } else { "e0" }
@@ -66,6 +69,7 @@ Rankings is Peers {
 
     side = if is_quality { 0 } else { 1 }
     edit told = @told[side]
+    if told.edition is some(earlier) and earlier != edition { @changes[side] += 1 }
     match request.route {
       ["GET", "ranking"] => {
         offset = request.query["offset"].to_int() else panic("the offset is a number")
@@ -93,12 +97,14 @@ fn Rankings.rewind(edit self) {
   @requests = 0
   @refused = Map()
   @asked = []
+  @changes = [0, 0]
   @told = [Told {}, Told {}]
 }
 
 // Begins a run that has all that the earlier ones were told in its file.
 fn Rankings.go_on(edit self, as_saved: Bool) {
   @earlier_requests = @requests
+  @changes = [0, 0]
   for side in 0..2 {
     had = if @told[side].edition is none { @unchecked[side] } else { @told[side] }
     held = Told { ..had, began_earlier: had.edition is not none }
@@ -466,11 +472,11 @@ test "a lookup from a new edition isn't added to the old one's pages"
   })
 }
 
-test "a ranking that never holds still ends with the allowance"
+test "a ranking that never holds still ends the search before the allowance does"
     with Peers = Rankings { suppliers: six() } {
   Peers.revisions = List.filled_by(20, after => acme_slips(after))
   with_services(() => {
-    expect best("--allowance 20").exit_code == 1 and Peers.requests == 20
+    expect best("--allowance 20").exit_code == 3 and Peers.requests == 11
   })
 }
 
@@ -1072,14 +1078,15 @@ data Visit {
 }
 
 // Makes one more run on the file, and expects its report and the file to match the model.
-fn check_visit(visit: Visit) {
+fn check_visit(visit: Visit, more_requests: Size = 0) {
+  allowance = visit.allowance + more_requests
   weights = if visit.thirds == (0, 0) {
     (500, 500)
   } else {
     (visit.thirds.0 * 333, visit.thirds.1 * 333)
   }
 
-  options = "--top {visit.places} --allowance {visit.allowance}"
+  options = "--top {visit.places} --allowance {allowance}"
     + " --quality-weight {Thousandths.units(weights.0)}"
     + " --punctuality-weight {Thousandths.units(weights.1)}"
     + (if visit.both_scores { " --both-scores" } else { "" })
@@ -1089,8 +1096,16 @@ fn check_visit(visit: Visit) {
   Peers.go_on(visit.as_saved)
   var run = saving(if visit.as_saved { "{options} --as-saved" } else { options })
   if visit.both_scores { run = check_both_scores(run) }
-  expect run.exit_code == 0 or Peers.requests - Peers.earlier_requests == visit.allowance
-  expect run.stderr == "" and Peers.repeats == 0
+  if Peers.changes.find(5) is some(side) {
+    name = if side == 0 { "quality" } else { "punctuality" }
+    expect run.exit_code == 3 and run.stdout.starts_with("Not final: the {name} service failed.")
+    expect run.stderr == "best-ten: the {name} service: its edition keeps changing\n"
+  } else {
+    expect run.exit_code == 0 or Peers.requests - Peers.earlier_requests == allowance
+    expect run.stderr == ""
+  }
+
+  expect Peers.repeats == 0
   expect_no_harm(run, weights, visit.places)
   expect_all_that_was_told(run, weights, visit.places)
 
@@ -1603,5 +1618,50 @@ test "a service that answers from two editions in turn fails at the fifth change
       stdout: expected,
       stderr: "best-ten: the quality service: its edition keeps changing\n",
     }
+  })
+}
+
+test "each ranking may change four times in each run, besides at its check"
+    with Peers = Rankings { suppliers: six(), revisions: [acme_slips(999), acme_slips(999)] } {
+  with_services(() => {
+    for first in ["e1", "e2"] {
+      for peer in ["quality", "punctuality"] {
+        editions: List<Text> = [first, "e0", "e0", "e1", "e1", "e0", "e1"]
+        Peers.turns[peer] = editions + List.filled(50, Text("e0"))
+      }
+
+      Peers.go_on(false)
+      expect saving("").exit_code == 0 and Peers.changes == [4, 4]
+    }
+  })
+}
+
+test "changes count when lookups find them, and across failed tries"
+    with Peers = Rankings { suppliers: late_leaders(), dropped: Set.of([6]) } {
+  Peers.revisions = [Revision { peer: "punctuality", after: 999, suppliers: late_leaders() }]
+  Peers.turns["punctuality"] = ["e0", "e1"]
+  with_services(() => {
+    run = best("--top 2")
+    expect run.exit_code == 3 and run.stdout.ends_with("13 of 500 (8 pages, 5 lookups)\n")
+    expect run.stderr == "best-ten: the punctuality service: its edition keeps changing\n"
+  })
+}
+
+test "whichever edition gives each answer, a run fails just at a ranking's fifth change" (
+  editions: [[Drawn; 9]; 4],
+  turns: ([Small; 5], [Small; 7]),
+  visits: [Visit; 2],
+  more_requests: Early,
+) with Peers = Rankings { suppliers: model.suppliers_of(editions[0]), point: 1.111111 } {
+  Peers.revisions = editions[1..].map(drawn => Revision {
+    peer: "quality",
+    after: 0,
+    suppliers: model.suppliers_of(drawn),
+  })
+
+  Peers.turns["quality"] = turns.0.map(number => "e{number}")
+  Peers.turns["punctuality"] = turns.1.map(number => "e{number}")
+  with_services(() => {
+    for visit in visits { check_visit(visit, 3 * more_requests) }
   })
 }
