@@ -20,6 +20,7 @@ None.
 14. What the quality and punctuality columns say of a winner is true of that supplier, in the editions that the report names.
 15. `--both-scores` never changes who is on the list, their order or their ties.
 16. With steady services, no run makes more than twice the requests of a sure finish, plus 20. README.md says what those are.
+17. No request follows a ranking's fifth change of edition in a run.
 
 ## Other rules that a user would notice
 - The services have the API that README.md defines.

@@ -92,6 +92,7 @@ The file is one JSON object, with `quality` and `punctuality` each left out if n
 - Ids and editions are any text that isn't empty, and are compared byte for byte. One with half a surrogate pair is refused. Other names in an answer are ignored.
 - A score is from 0 to 1,000,000 with up to 6 decimal places. Any other is refused, and never rounded. A lookup of a supplier that isn't listed gives 0.
 - An edition never changes. The first request names none, and the rest name the one that it got. A service that no longer has that edition answers from its current one, and the command then drops all it has of that ranking and starts it again.
+- The fifth time in one run that this happens to the same ranking, its service has failed, with the error `its edition keeps changing`, and the ranking is `(unread)`. A check that finds a new edition doesn't count.
 
 ## What's proved, and what's only tested
 
@@ -107,6 +108,7 @@ These are proved whatever the services answer:
 - A request is only made while the bounds leave the list open. Those bounds take a missing score to be anything from 0 to its ranking's *ceiling*, the most that a supplier further down could score.
 - No more requests are made than the allowance, and every try is counted. The search only stops with the list open if the allowance is spent, or it reports a failed service or a failed save.
 - No request follows a failure that's judged not worth another try, or that's read as asking for a wait of over a minute.
+- No request follows the fifth answer that drops the same ranking for being from another edition than it asked for. The search then ends with that service failed and its ranking unread.
 - The search never panics, and judging the list and choosing a request always end.
 - Without `--as-saved`, the search only ends with an edition that its service gave as the current one in this run. With it, all that was saved counts by the first request.
 - With a file, all that's known is handed over to be saved before each request and at the end. No request follows a save that failed, and the exit code is then 4.
@@ -135,6 +137,7 @@ These are only tested, against a model that reads everything, fake services that
 - Never paying twice over several runs, and that a split search makes just the requests of a whole one.
 - Runs that are killed, lose power, meet a failing disk or overlap, in simulation. Overlapping runs are also tried for real.
 - Retries: which statuses and failures may pass, reading Retry-After, counting the tries in a row, and really waiting. Only the function that chooses each wait is proved.
+- That four changes of edition don't end a search.
 - Noticing a service that contradicts itself. One that's wrong without contradicting what was read can't be noticed, and lookups aren't counted against its total. A check only sees the first page, so it misses a later score that has changed under the same edition name.
 - The limit of twice a sure finish, plus 20. Generated series of searches have to keep it, both with the real guesses and with deliberately bad ones.
 - The choice between a page and a lookup within that limit. A poor choice can't change a final list. On 21 tested mixes of data and weights, it spends at most two requests more than the better of only paging and always looking up. Where most of a ranking is tied above 0, it can spend several times as many.

@@ -10,6 +10,7 @@ import ./service { Service, Trouble }
 import ./standings { Places }
 
 const max_tries = 3
+const max_changes = 5
 const longest_wait: Duration = 1m
 
 pub data Services { quality: Service, punctuality: Service }
@@ -90,6 +91,17 @@ pub fn run(services: Services, goal: Goal, take file: SavedFile?) -> Outcome {
     }
   }
 
+  // No request follows a ranking's fifth change of edition, and its service has then failed.
+  claim before Services.ask(_, _, _, _) {
+    changes_of(:quality) < 5 and changes_of(:punctuality) < 5
+  }
+
+  claim every side: Side {
+    if changes_of(side) >= 5 {
+      result.failure?.side == side and result.known.reading(side).edition is none
+    }
+  }
+
   // It doesn't stop short without a reason.
   claim never panics
   claim result.verdict is :final(_)
@@ -104,7 +116,7 @@ pub fn run(services: Services, goal: Goal, take file: SavedFile?) -> Outcome {
     swap(edit known.punctuality, edit unchecked.punctuality)
   }
 
-  var failed_tries = 0
+  var failed_tries = 0, changes = [0, 0]
   loop {
     invariant web.Http.send.calls.size <= spent.total() <= goal.allowance
     invariant every ranking: List<Entry> {
@@ -140,6 +152,11 @@ pub fn run(services: Services, goal: Goal, take file: SavedFile?) -> Outcome {
         trouble.retry_after is some(least) and least <= 60s
       }
 
+    invariant changes[0] == changes_of(:quality) and changes[1] == changes_of(:punctuality)
+    invariant every side: Side {
+      changes[Int(side)] < 5 or (failure?.side == side and known.reading(side).edition is none)
+    }
+
     var unsaved: Flaw? = none
     if edit file is some(kept) {
       kept.save(all_held(known, unchecked)) catch flaw { unsaved = flaw }
@@ -153,7 +170,14 @@ pub fn run(services: Services, goal: Goal, take file: SavedFile?) -> Outcome {
 
     question = plan.next_question(known, now, goal.places)
     if question.lookup is none { spent.pages += 1 } else { spent.lookups += 1 }
-    services.ask(question, edit known, edit unchecked) catch trouble {
+    {
+      if services.ask(question, edit known, edit unchecked) is :dropped(side) {
+        changes[Int(side)] += 1
+        if changes[Int(side)] == max_changes {
+          fail Trouble { message: "its edition keeps changing" }
+        }
+      }
+    } catch trouble {
       // Nothing was learned, so the plan will choose the same question again.
       failed_tries += 1
       if spent.total() < goal.allowance and retry_delay(trouble, failed_tries) is some(delay) {
@@ -188,11 +212,27 @@ fn retry_delay(trouble: Trouble, failed_tries: Int) -> Duration? {
   max(asked, 1s * failed_tries)
 }
 
+// What became of an answer. One from another edition drops all that was read of its ranking.
+type Effect = added | dropped(Side)
+
 // Makes one request, and adds its answer to what's known. A ranking in `unchecked` is still unread
 // in `known`, so the request that checks it is the usual one for its first page.
-fn Services.ask(self, question: Question, edit known: Knowledge, edit unchecked: Readings) {
+fn Services.ask(
+  self,
+  question: Question,
+  edit known: Knowledge,
+  edit unchecked: Readings,
+) -> Effect {
   proved require question.lookup is none or known.reading(question.side).edition is not none
+  proved require unchecked.of(question.side).edition is none
+    or known.reading(question.side).edition is none
   claim web.Client.send.calls.size == 1 and web.Http.send.calls.size <= 1
+
+  // It reports a drop just when the answer isn't from the edition that it asked for. A check asks
+  // for none.
+  claim if succeeds {
+    result == if service.has_switched() { Effect.dropped(question.side) } else { Effect.added }
+  }
 
   source = match question.side {
     :quality => @quality
@@ -212,9 +252,15 @@ fn Services.ask(self, question: Question, edit known: Knowledge, edit unchecked:
   } catch reading.Contradiction(found) {
     fail Trouble { message: found.message }
   }
+
+  if read.edition is none { :dropped(question.side) } else { :added }
 }
 
 // ## Terms for claims
+
+spec fn changes_of(side: Side) -> Int {
+  Services.ask.calls.count(call => call.result == Effect.dropped(side))
+}
 
 // True if whatever the file has of this edition was read from `ranking`.
 spec fn has_saved(file: SavedFile?, side: Side, edition: Id?, ranking: [Entry]) -> Bool {

@@ -90,3 +90,9 @@ pub spec fn Service.has_confirmed(self, edition: Id?) -> Bool {
       identical(source, self) and offset == 0 and asked is none and page.edition == edition
     }
 }
+
+// True if a request has named one edition, and been answered from another.
+pub spec fn has_switched() -> Bool {
+  (any Service.page(_, _, asked) returned page { asked is not none and asked != page.edition })
+    or any Service.lookup(_, _, asked) returned lookup { asked != lookup.edition }
+}
