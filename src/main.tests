@@ -2,6 +2,7 @@
 import codec
 import json { Json }
 import sha256
+import sim
 import tasks
 import server/scenarios {
   Behavior, CommandResult, FakeResponse, PeerRequest, Peers, checkpoint, main_host, peer_address,
@@ -1206,6 +1207,38 @@ test "runs that overlap as editions change and things fail leave a file that giv
     run = saving("--top 2 --as-saved")
     expect run.exit_code == 0
     expect_no_harm(run, (500, 500), 2)
+  })
+}
+
+test "wherever a run is suspended, another waits at most 30 s for it, and it can still finish"
+    with Peers = Rankings { suppliers: six() } {
+  timeout = each("1s", "5m")
+  with_services(() => {
+    var held_up = 0
+    for operation in 1..=30 {
+      _ = remove_file("read.json")
+      (suspended, meanwhile) = sim.pause_at_file_operation(
+        operation,
+        10m,
+        () => saving("--top 2"),
+        _ => {
+          start = Clock.now()
+          (saving("--top 3 --timeout {timeout}"), Clock.now() - start)
+        },
+      )
+
+      expect suspended.exit_code == 0 and places_in(suspended) == ["1 acme", "2 bolt", "2 cogs"]
+      (other, took) = meanwhile else panic("the first run was suspended")
+      expect took < 30.5s  // The rest of the run takes a moment too.
+      if other.exit_code == 0 { continue }
+
+      held_up += 1
+      expect other.exit_code == 4 and took >= 30s
+      expect other.stdout.starts_with("Not final: the file couldn't be saved. These could be among")
+      expect other.stderr == "best-ten: read.json couldn't be saved: another run is using it\n"
+    }
+
+    expect held_up > 0
   })
 }
 
