@@ -18,6 +18,10 @@ pub fn open(path: Path, hashes: Hashes) -> SavedFile {
 
 // Saves what has changed since this run last looked, and keeps what others have saved meanwhile.
 pub fn SavedFile.save(edit self, take now: Readings) {
+  // It waits for other runs just once, and for at most 30 s.
+  claim never uses files except [io.update]
+  claim before io.update(_, _, wait, _) { wait <= 30s and io.update never called }
+
   if now == @readings { return }
   io.update(@path, contents => {
     var held = if contents is some(bytes) {

@@ -68,6 +68,7 @@ pub fn run(services: Services, goal: Goal, take file: SavedFile?) -> Outcome {
         or (last SavedFile.save(_, now) returned _ and holds_all(now, known, unchecked)))
   }
 
+  claim never uses files except [SavedFile.save]
   claim (result.unsaved is none) == SavedFile.save never failed
   claim old file is none
     or result.unsaved is not none
