@@ -21,6 +21,7 @@ None.
 15. `--both-scores` never changes who is on the list, their order or their ties.
 16. With steady services, no run makes more than twice the requests of a sure finish, plus 20. README.md says what those are.
 17. No request follows a ranking's fifth change of edition in a run.
+18. No save waits over 30 seconds for other runs.
 
 ## Other rules that a user would notice
 - The services have the API that README.md defines.
@@ -45,5 +46,6 @@ None.
 - A file is refused if it's empty, has a null or a name of its own beside the rankings or their three fields, has a ranking with no pages, or has two scores for one supplier. Other names inside an answer are ignored, and aren't saved.
 - The limit of 16 MB doesn't apply to a saved page.
 - A failed save gives exit code 4 even if the list is final or a service failed too. The answer that couldn't be saved still counts in that report.
-- Runs that overlap don't wait for each other, and their answers from one edition are merged. If their editions differ or their answers disagree, the last to save that ranking wins. A run that drops a ranking leaves another edition of it in the file.
+- A save that fails after stalling for 30 s, as it may in a run that was suspended, is tried up to twice more.
+- Runs that overlap only wait for each other's saves, and their answers from one edition are merged. If their editions differ or their answers disagree, the last to save that ranking wins. A run that drops a ranking leaves another edition of it in the file.
 - If the file becomes one that would be refused while a run is going, that run's next save fails and leaves it untouched.

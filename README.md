@@ -73,6 +73,7 @@ With `--saved FILE`, each usable answer is saved as it comes, and later runs go 
 - With `--as-saved` there are no checks, so a list that the file settles costs nothing, even with the services down. It may be an old list, and the last line ends with `(editions not checked)`.
 - If saving fails, no more requests are made, and the report is printed as it stands.
 - Runs may be killed, or share a file at the same time. A killed run loses at most its last request.
+- A save waits at most 30 seconds for other runs, such as one that's suspended, whatever `--timeout` is. Then it fails, with `another run is using it`.
 
 The file is one JSON object, with `quality` and `punctuality` each left out if nothing of it is saved:
 
@@ -112,6 +113,7 @@ These are proved whatever the services answer:
 - The search never panics, and judging the list and choosing a request always end.
 - Without `--as-saved`, the search only ends with an edition that its service gave as the current one in this run. With it, all that was saved counts by the first request.
 - With a file, all that's known is handed over to be saved before each request and at the end. No request follows a save that failed, and the exit code is then 4.
+- The times that a save allows for other runs to finish with the file add up to at most 30 seconds.
 - A file that's refused at the start gives exit code 2, with no request, no report and no write.
 - The report begins with `Final` just when the list is final. Its table gets a row for each winner or contender, and one for those not yet seen if they could still win. No number in those rows is rounded.
 - A winner's row has the two extra scores just when `--both-scores` is given, and the same place, id and combined score either way.
@@ -135,7 +137,7 @@ These are only tested, against a model that reads everything, fake services that
 - That a ranking's ceiling is no higher than the last score on its pages, or 0 after the last page. Generated searches are stopped at every request, and each report has to match a model of what had been answered by then.
 - The file: its JSON, which files are refused, that what's handed over is written and reads back, that a failed write is noticed, and that a run that changes nothing writes nothing. Generated series of runs have to match a model's reports and file.
 - Never paying twice over several runs, and that a split search makes just the requests of a whole one.
-- Runs that are killed, lose power, meet a failing disk or overlap, in simulation. Overlapping runs are also tried for real.
+- Runs that are killed or suspended, lose power, meet a failing disk or overlap, in simulation. Overlapping runs are also tried for real.
 - Retries: which statuses and failures may pass, reading Retry-After, counting the tries in a row, and really waiting. Only the function that chooses each wait is proved.
 - That four changes of edition don't end a search.
 - Noticing a service that contradicts itself. One that's wrong without contradicting what was read can't be noticed, and lookups aren't counted against its total. A check only sees the first page, so it misses a later score that has changed under the same edition name.

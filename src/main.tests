@@ -1215,7 +1215,7 @@ test "wherever a run is suspended, another waits at most 30 s for it, and it can
   timeout = each("1s", "5m")
   with_services(() => {
     var held_up = 0
-    for operation in 1..=30 {
+    for operation in 1..=35 {  // That covers making the file, and then replacing it.
       _ = remove_file("read.json")
       (suspended, meanwhile) = sim.pause_at_file_operation(
         operation,

@@ -4,6 +4,13 @@ import ./knowledge { Readings }
 import ./reading { Reading }
 import ./saved_form { Flaw, Hashes }
 
+// How long a save waits for its turn, at each try. The clock runs on while a run is suspended, so
+// the try that it was in may run out of time, though nothing is wrong once it's resumed.
+const waits: [Duration; 3] = [15s, 15s, 0s]
+
+// Stet gives each file operation this long.
+const disk_time_limit: Duration = 30s
+
 // `readings` is what this run found in the file, or last saved there.
 pub type SavedFile { path: Path, hashes: Hashes, pub readonly readings: Readings }
 
@@ -18,12 +25,25 @@ pub fn open(path: Path, hashes: Hashes) -> SavedFile {
 
 // Saves what has changed since this run last looked, and keeps what others have saved meanwhile.
 pub fn SavedFile.save(edit self, take now: Readings) {
-  // It waits for other runs just once, and for at most 30 s.
+  // Its waits for other runs add up to at most 30 s.
   claim never uses files except [io.update]
-  claim before io.update(_, _, wait, _) { wait <= 30s and io.update never called }
+  claim before io.update(_, _, wait, _) { wait == 0s or (wait <= 15s and io.update.calls.size < 2) }
 
   if now == @readings { return }
-  io.update(@path, contents => {
+  for at, wait in waits {
+    flaw = @try_to_write(now, wait) else break
+    if at == waits.size - 1 { fail flaw }
+  }
+
+  @readings = now
+}
+
+// Returns why it ran out of time, or none if it wrote the file. It fails for any other reason.
+fn SavedFile.try_to_write(self, now: Readings, wait: Duration) -> Flaw? {
+  start = Clock.monotonic()
+  var got_turn = false
+  io.update(@path, wait: wait, contents => {
+    got_turn = true
     var held = if contents is some(bytes) {
       saved_form.decode(bytes, @hashes)
     } else {
@@ -34,10 +54,13 @@ pub fn SavedFile.save(edit self, take now: Readings) {
     held.punctuality = merged(held.punctuality, @readings.punctuality, now.punctuality)
     saved_form.encode(held, @hashes).into_bytes()
   }) catch io.Error(e) {
-    fail Flaw { message: "{e.reason}" }
+    if e.reason is :busy and not got_turn { return Flaw { message: "another run is using it" } }
+    flaw = Flaw { message: "{e.reason}" }
+    if Clock.monotonic() - start >= disk_time_limit { return flaw }
+    fail flaw
   }
 
-  @readings = now
+  none
 }
 
 // Returns what to save of a ranking that this run has taken from `was` to `now`, when the file has

@@ -1,4 +1,4 @@
-import system { FakeDisk }
+import system { FakeDisk, FsError }
 import tasks
 import ./model
 import ./reading { Answers, Entry, Lookup, Millionths }
@@ -84,4 +84,13 @@ test "runs that save at the same moment lose nothing, in whatever order" {
 
   kept = opened().readings.quality
   expect kept.depth() == 3 and ["s5", "s6", "s7"].all(id => kept.known_score(id) is not none)
+}
+
+test "a disk that fails at once isn't tried again, or taken for another run" {
+  (reason, message): (FsError, Text) =
+    each((:busy, "it's busy"), (:other, "the system reported an error"))
+  var file = opened()
+  file.save_quality(read_of("mon", [2]))
+  Disk.publish.answer_next(:failed(reason))
+  expect file.save_quality(read_of("mon", [2, 2])) fails Flaw { message: said } and said == message
 }
