@@ -625,6 +625,17 @@ test "slow answers are waited for, up to the timeout" with Peers = Rankings { su
   })
 }
 
+test "an answer that stalls partway is tried again, and is said not to have finished in time"
+    with Peers = Rankings { suppliers: six() } {
+  (allowance, tries) = each((1, 1), (500, 3))
+  with_services(() => {
+    set_peer_behavior("quality", Behavior { send_duration: 1s })
+    run = best("--allowance {allowance} --timeout 500ms")
+    expect run.exit_code == 3 and run.stdout.contains("Requests: {tries} of")
+    expect run.stderr == "best-ten: the quality service: its answer didn't finish in time\n"
+  })
+}
+
 test "one lost answer costs one more request, and doesn't stop the search"
     with Peers = Rankings { suppliers: late_leaders() } {
   Peers.dropped = Set.of([each(0..5)])
