@@ -87,6 +87,29 @@ test retry_after_for {
   :too_large(200, :body)                        => none
 }
 
+const punctuation = ascii_set("(),.")
+
+test "however a request fails, the error gives no time limit, since only the buyer sets one" (
+  unsent: web.NotSent,
+  lost: web.Lost,
+  cut: web.Truncation,
+  excess: web.TooLarge,
+  is_lookup: Bool,
+) {
+  replies: List<web.SendResult> = [
+    :not_sent(unsent),
+    :lost(lost),
+    :truncated(200, cut),
+    :too_large(200, excess),
+    :timed_out,
+  ]
+  for reply in replies {
+    message = trouble_with(reply, is_lookup).message
+    expect not message.words()
+      .any(word => word.trim_chars(punctuation) is "s" | "ms" | "seconds" | "default")
+  }
+}
+
 // A body with no length, whose end is only marked by the connection closing.
 fn unmeasured(body: [u8]) -> web.SendResult {
   :response(web.Response { status: 200, body, maybe_truncated: true })
