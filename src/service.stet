@@ -38,7 +38,7 @@ fn Service.get<T: Json + Owned>(self, path: Url) -> T {
   // an error whose body is too large or breaks off.
   sent = @api.send(path, web.Request { effect: :once, truncate_body: true })
   :response(response) = sent else fail Trouble {
-    message: sent.describe(),
+    message: describe(sent),
     retry_after: if may_pass(sent) { 0s } else { none },
   }
 
@@ -57,6 +57,15 @@ fn Service.get<T: Json + Owned>(self, path: Url) -> T {
     retry_after: Duration? = if may_be_cut_off { 0s } else { none }
     fail Trouble { message: "its answer can't be read: {e}", retry_after }
   }
+}
+
+fn describe(sent: web.SendResult) -> Text {
+  // The library's words for these are about its own time limits, and not the buyer's.
+  if sent is :truncated(_, :timed_out | :stalled | :out_of_time) {
+    return "its answer didn't finish in time"
+  }
+
+  sent.describe()
 }
 
 fn may_pass(sent: web.SendResult) -> Bool {
