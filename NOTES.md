@@ -31,6 +31,8 @@ None.
 - A supplier that only one service ranks scores 0 in the other ranking, and can still win.
 - A page and a lookup each cost one request.
 - The plan guesses that unread scores keep falling, so it pages through a long tie where lookups might have ended the search. With 5,000 suppliers all tied on quality, it takes 40 requests where about 13 would do.
+- Saved lookups count toward what the plan may spend on guesses. Once there are as many as both rankings have pages, it only pages, or looks up scores where that's sure to be shorter than the pages that are left.
+- For rule 16, a service has changed its page size if that differs from its saved pages'.
 - The bounds come from scores alone, and lookups aren't counted against a ranking's total. So if they happen to find every entry that a ranking has left, it may still be asked again.
 - Requests are made one at a time, since the answer to one may settle the list.
 - A try that fails counts as a request, even if it couldn't connect.
