@@ -72,8 +72,9 @@ pub fn Reading.of(answers: Answers) -> Reading {
   edition = answers.pages.first()?.edition else fail Contradiction.no_pages
   var read = Reading.new()
   for at, page in answers.pages {
-    // Each page starts where the last one ended, so the reading only gets deeper.
     invariant at == 0 or read.edition == edition
+
+    // Each page starts where the last one ended, so the reading only gets deeper.
     invariant every added in answers.pages[..at] {
       added.offset + added.entries.size <= read.depth()
     }
