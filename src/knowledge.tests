@@ -1,5 +1,4 @@
 import ./model { Drawn, Small, Supplier }
-import ./reading { Lookup }
 
 test "weights multiply scores exactly, up to the largest of each" {
   expect Weights { quality: 0.7, punctuality: 0.3 }.combine(0.1, 0.000001) == 0.0700003
@@ -16,9 +15,7 @@ fn Knowledge.take_step(edit self, full: Editions, step: Step) {
       read.add_page(model.page(full.of(side), "mon", read.depth(), 2))
     }
     :lookup(side, number) => {
-      id = "s{number}"
-      score = full.of(side).first_where(entry => entry.id == id)?.score else 0
-      @reading(side).add_lookup(Lookup { edition: "mon", id, score })
+      @reading(side).add_lookup(model.lookup(full.of(side), "mon", "s{number}"))
     }
   }
 }

@@ -82,8 +82,7 @@ Rankings is Peers {
       }
       ["GET", "score"] => {
         id = request.query["id"]
-        score = entries.first_where(entry => entry.id == id)?.score else 0
-        lookup = Lookup { edition, id, score }
+        lookup = model.lookup(entries, edition, id)
         if (told.top + told.looked_up).any(entry => entry.id == id) { @repeats += 1 }
         told = told.after_lookup(lookup)
         FakeResponse { body: json.encode(lookup) }

@@ -52,6 +52,10 @@ pub fn page(entries: [Entry], edition: Str, offset: Size, size: Size) -> Page {
   Page { edition, total: entries.size, offset, entries: rest.first_items(size) }
 }
 
+pub fn lookup(entries: [Entry], edition: Str, id: Str) -> Lookup {
+  Lookup { edition, id, score: entries.first_where(entry => entry.id == id)?.score else 0 }
+}
+
 // ## What follows from the answers so far
 // Here scores are in millionths, weights in thousandths and totals in billionths.
 

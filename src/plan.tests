@@ -1,7 +1,7 @@
 import random
 import ./knowledge { Thousandths, Weights }
 import ./model { Small, Supplier }
-import ./reading { Entry, Lookup }
+import ./reading { Entry }
 
 fn falling(pages_left: F64, flat_pages: F64 = 0.0) -> Trend {
   Trend { pages_left, fall_per_page: 1.0, flat_pages, ceiling: 100.0 }
@@ -72,8 +72,7 @@ fn Steady.answer(self, question: Question, edit known: Knowledge) {
   entries = @rankings[Int(question.side)][..]
   edit read = known.reading(question.side)
   if question.lookup is some(id) {
-    score = entries.first_where(entry => entry.id == id)?.score else 0
-    read.add_lookup(Lookup { edition: "mon", id, score })
+    read.add_lookup(model.lookup(entries, "mon", id))
   } else {
     read.add_page(model.page(entries, "mon", read.depth(), @page_sizes[Int(question.side)]))
   }
