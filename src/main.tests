@@ -5,117 +5,20 @@ import sha256
 import sim
 import tasks
 import server/scenarios {
-  Behavior, CommandResult, FakeResponse, PeerRequest, Peers, checkpoint, main_host, peer_address,
-  read_file, remove_file, run_command, set_peer, set_peer_behavior, write_file,
+  Behavior, CommandResult, FakeResponse, Peers, checkpoint, main_host, peer_address, read_file,
+  remove_file, run_command, set_peer, set_peer_behavior, write_file,
 }
 import ./knowledge { Thousandths }
-import ./model { Bounds, Drawn, Small, Supplier, Told }
+import ./model { Drawn, Small, Supplier }
 import ./reading { Entry, Lookup, Millionths, Page }
-import ./standings { Billionths }
+import ./testing/fake_services { Rankings, Revision }
+import ./testing/reports {
+  bounds_in, check_both_scores, expect_all_that_was_told, expect_no_harm, model_places, places_in,
+  rows,
+}
 
 with scenarios
 with Peers = Rankings {}
-
-// ## The fake services
-
-// A new edition of one ranking, which comes out once this many requests have been made in all.
-data Revision { peer: Text, after: Size, suppliers: List<Supplier> }
-
-// Each ranking starts at edition e0, which has `suppliers`. The revisions are e1, e2 and so on.
-shared type Rankings {
-  suppliers: List<Supplier> = [],
-  revisions: List<Revision> = [],
-  keeps_old_editions: Bool = false,
-  turns: Map<Text, List<Text>> = Map(),  // Such a service answers from these editions, in rotation.
-  page_size: Size = 2,
-  point: Millionths = 1,
-  requests: Size = 0,
-  dropped: Set<Int> = Set(),                // These requests, counted from 0, get no answer.
-  refused: Map<Int, FakeResponse> = Map(),  // And these get the wrong one.
-  arrivals: List<Moment> = [],
-  asked: List<Text> = [],
-  told: [Told; 2] = [Told {}, Told {}],  // The first is the quality service's.
-  unchecked: [Told; 2] = [Told {}, Told {}],  // This is saved, but doesn't count yet.
-  earlier_requests: Size = 0,  // These were made before this run.
-  repeats: Size = 0,  // These asked for something that had been told, and still counted.
-  changes: [Size; 2] = [0, 0],  // This run's answers that undid what was told, apart from checks.
-}
-
-Rankings is Peers {
-  fn respond(edit self, request: PeerRequest) -> FakeResponse {
-    expect @changes.all(count => count < 5)  // No request follows a ranking's fifth change.
-
-    latest =
-      @revisions.find_last_where(each => each.peer == request.peer and each.after <= @requests)
-    var edition = if latest is some(at) { "e{at + 1}" } else { "e0" }
-    if @keeps_old_editions and request.query.get("edition") is some(asked) { edition = asked }
-    if edit @turns.get(request.peer) is some(editions) {
-      edition = editions.remove(0)
-      editions.push(edition)
-    }
-
-    @requests += 1
-    @arrivals.push(request.at)
-    subject = request.query.get("id") else request.query["offset"]
-    @asked.push("{request.peer} {subject} {request.query.get("edition") else "any"}")
-    if @refused.get(@requests - 1) is some(refusal) { return refusal }
-    if @dropped.has(@requests - 1) { return FakeResponse { status: 0 } }
-
-    is_quality = request.peer == "quality"
-    entries = model.ranking(
-      suppliers_in(edition, @suppliers, @revisions),
-      each => if is_quality { each.quality } else { each.punctuality },
-      @point,
-    )
-
-    side = if is_quality { 0 } else { 1 }
-    edit told = @told[side]
-    if told.edition is some(earlier) and earlier != edition { @changes[side] += 1 }
-    match request.route {
-      ["GET", "ranking"] => {
-        offset = request.query["offset"].to_int() else panic("the offset is a number")
-        page = model.page(entries, edition, offset, @page_size)
-        if offset < told.top.size { @repeats += 1 }
-        held = replace(edit @unchecked[side], Told {})
-        told = if held.edition is none { told.after_page(page) } else { held.after_check(page) }
-        FakeResponse { body: json.encode(page) }
-      }
-      ["GET", "score"] => {
-        id = request.query["id"]
-        lookup = model.lookup(entries, edition, id)
-        if (told.top + told.looked_up).any(entry => entry.id == id) { @repeats += 1 }
-        told = told.after_lookup(lookup)
-        FakeResponse { body: json.encode(lookup) }
-      }
-      else => FakeResponse { status: 404 }
-    }
-  }
-}
-
-// Goes back to before the first request, so that the same editions come out again for another run.
-fn Rankings.rewind(edit self) {
-  @requests = 0
-  @refused = Map()
-  @asked = []
-  @changes = [0, 0]
-  @told = [Told {}, Told {}]
-}
-
-// Begins a run that has all that the earlier ones were told in its file.
-fn Rankings.go_on(edit self, as_saved: Bool) {
-  @earlier_requests = @requests
-  @changes = [0, 0]
-  for side in 0..2 {
-    had = if @told[side].edition is none { @unchecked[side] } else { @told[side] }
-    held = Told { ..had, began_earlier: had.edition is not none }
-    (@told[side], @unchecked[side]) = if as_saved { (held, Told {}) } else { (Told {}, held) }
-  }
-}
-
-fn suppliers_in(edition: Str, first: [Supplier], revisions: [Revision]) -> List<Supplier> {
-  number = edition[1..].to_int() else panic("that isn't one of the fake's editions")
-  if number == 0 { first } else { revisions[number - 1].suppliers }
-}
 
 // ## Running the command
 
@@ -128,135 +31,6 @@ fn best(options: Str) -> CommandResult {
   run_command(
     "--quality {peer_address("quality")} --punctuality {peer_address("punctuality")} {options}"
   )
-}
-
-// Returns the words of each row of the output's table.
-fn rows(run: CommandResult) -> List<List<Text>> {
-  printed = run.stdout.split_text("\n\n").get(1) else panic("the output has a table")
-  printed.lines()[1..].map(line => line.words().map(word => Text(word)))
-}
-
-fn places_in(run: CommandResult) -> List<Text> { rows(run).map(row => "{row[0]} {row[1]}") }
-
-fn model_places(suppliers: [Supplier], weights: (Int, Int), places: Int) -> List<Text> {
-  model.best(suppliers, weights, places).map(((place, id)) => "{place} {id}")
-}
-
-// ## Checking a report against the model
-
-fn billionths(word: Str) -> Int {
-  (Billionths.read(word) else panic("{word} isn't a number")).units
-}
-
-const no_bound = Int.max_value()
-
-fn range_in(words: [Text]) -> (Int, Int) {
-  match words {
-    ["any"] => (0, no_bound)
-    ["up", "to", most] => (0, billionths(most))
-    [least, "or", "more"] => (billionths(least), no_bound)
-    [least, "to", most] => (billionths(least), billionths(most))
-    [exact] => (billionths(exact), billionths(exact))
-    else => panic("a row has no score")
-  }
-}
-
-// Returns the bounds that each row of the table states.
-fn bounds_in(run: CommandResult) -> List<Bounds> {
-  rows(run).map(row => {
-    (id, words) = if row[0] == "(anyone" {
-      (Text(model.unseen), row[4..])
-    } else if run.exit_code == 0 {
-      (row[1], row[2..])
-    } else {
-      (row[0], row[1..])
-    }
-
-    (low, high) = range_in(words)
-    Bounds { id, low, high }
-  })
-}
-
-// Returns each supplier's scores in the two editions that the report names. It must hold for any
-// edition of a ranking that it calls unread, so the first will do.
-fn named_suppliers(run: CommandResult) -> List<Supplier> {
-  named =
-    run.stdout.lines().first_where(line => line.starts_with("Editions:")) else panic("no editions")
-  words = named.replace(",", "").replace("(unread)", "e0").words().map(word => Text(word))
-  quality = suppliers_in(words[2], Peers.suppliers, Peers.revisions)
-  punctuality = suppliers_in(words[4], Peers.suppliers, Peers.revisions)
-  Set.of((quality + punctuality).map(each => each.id)).keys().map(id => Supplier {
-    id,
-    quality: quality.first_where(each => each.id == id)?.quality,
-    punctuality: punctuality.first_where(each => each.id == id)?.punctuality,
-  })
-}
-
-// Expects what the buyer relies on, going by the real scores. `weights` are in thousandths.
-fn expect_no_harm(run: CommandResult, weights: (Int, Int), places: Int) {
-  suppliers = named_suppliers(run)
-  if run.exit_code == 0 {
-    expect places_in(run) == model_places(suppliers, weights, places)
-  }
-
-  winners = model.best(suppliers, weights, places).map(winner => winner.1)
-  shown = bounds_in(run)
-  for each in suppliers {
-    points = weights.0 * (each.quality else 0) + weights.1 * (each.punctuality else 0)
-    total = points * Peers.point.units
-    if shown.first_where(row => row.id == each.id) is some(row) {
-      expect row.low <= total <= row.high
-    } else if winners.has(each.id) {
-      // The last row only stands for those that no page has shown.
-      expect shown.last() is some(row) and row.id == model.unseen and total <= row.high
-      expect not Peers.told.any(told => told.top.any(entry => entry.id == each.id))
-    }
-  }
-}
-
-// Expects the report to say just what follows from the services' answers.
-fn expect_all_that_was_told(run: CommandResult, weights: (Int, Int), places: Int) {
-  (quality, punctuality) = (Peers.told[0], Peers.told[1])
-  left = model.contenders(quality, punctuality, weights, places)
-  is_final = model.are_settled(left)
-  expect (run.exit_code == 0) == is_final and run.stdout.starts_with("Final") == is_final
-
-  lacks_a_page =
-    (weights.0 > 0 and quality.edition is none) or (weights.1 > 0 and punctuality.edition is none)
-  expect bounds_in(run)
-    == left.map(each => if lacks_a_page { Bounds { ..each, high: no_bound } } else { each })
-
-  editions =
-    "quality {quality.edition else "(unread)"}, punctuality {punctuality.edition else "(unread)"}"
-  requests = Peers.requests - Peers.earlier_requests
-  expect run.stdout.contains("Editions: {editions}\nRequests: {requests} of ")
-}
-
-// Expects the two columns of a final list to hold the real scores, and to say just what the
-// services told. Returns the run without them, so that the rest can be checked like any other.
-fn check_both_scores(run: CommandResult) -> CommandResult {
-  if run.exit_code != 0 { return run }
-  parts = run.stdout.split_text("\n\n").list()
-  suppliers = named_suppliers(run)
-  var listing = "place  supplier  score"
-  for line in parts[1].lines()[1..] {
-    cells = line.split_text("  ").map(cell => Text(cell.trim())).filter(cell => cell != "")
-    [place, id, quality, punctuality, score] = cells else panic("a row has five cells")
-    real = suppliers.first_where(each => each.id == id) else panic("{id} isn't a supplier")
-    expect_score(quality, real.quality, Peers.told[0], id)
-    expect_score(punctuality, real.punctuality, Peers.told[1], id)
-    listing.add("\n{place}  {id}  {score}")
-  }
-
-  CommandResult { ..run, stdout: "{parts[0]}\n\n{listing}\n\n{parts[2]}" }
-}
-
-fn expect_score(cell: Str, points: Int?, told: Told, id: Str) {
-  (low, high) = range_in(cell.words().map(word => Text(word)))
-  expect low <= (points else 0) * Peers.point.units * 1000 <= high
-
-  (least, most) = told.range(id)
-  expect low == least * 1000 and high == if told.edition is none { no_bound } else { most * 1000 }
 }
 
 // Runs to the final list. Then it stops at each request on the way, once for want of an allowance
