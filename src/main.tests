@@ -200,12 +200,12 @@ test "a final list matches the model, and one request fewer leaves every winner 
   })
 }
 
-// Acme has dropped to the bottom on quality, and its old score must not count.
-fn acme_slips(after: Size) -> Revision {
-  suppliers =
-    six().map(each => if each.id == "acme" { Supplier { ..each, quality: 1 } } else { each })
-  Revision { peer: "quality", after, suppliers }
+// The same six, but acme has dropped to the bottom on quality, and its old score must not count.
+fn slipped() -> List<Supplier> {
+  six().map(each => if each.id == "acme" { Supplier { ..each, quality: 1 } } else { each })
 }
+
+fn acme_slips(after: Size) -> Revision { Revision { peer: "quality", after, suppliers: slipped() } }
 
 test "a new edition is read from its top"
     with Peers = Rankings { suppliers: six(), revisions: [acme_slips(2)] } {
@@ -771,7 +771,7 @@ test "a check that contradicts what's saved ends the search, and drops just that
     with Peers = Rankings { suppliers: six() } {
   with_services(() => {
     _ = saving("--top 2 --allowance 2")
-    Peers.suppliers = acme_slips(0).suppliers
+    Peers.suppliers = slipped()
     run = saving("--top 2")
     expect run.exit_code == 3 and Peers.requests == 3 and saved_answers() == ["punctuality 0 e0"]
     expect run.stderr.contains("the quality service: a page doesn't match the ones that were saved")
@@ -817,7 +817,7 @@ test "if a contradiction can't be dropped from the file, it gives both reasons"
     with Peers = Rankings { suppliers: six() } {
   with_services(() => {
     _ = saving("--allowance 2")
-    Peers.suppliers = acme_slips(0).suppliers
+    Peers.suppliers = slipped()
     fill_disk()
     run = saving("")
     expect run.exit_code == 4 and run.stdout.starts_with("Not final: the file couldn't be saved.")
@@ -1414,7 +1414,7 @@ test "it doesn't page through a ranking in search of twelve newcomers" with Peer
 // ## Editions that keep changing
 
 test "a service that answers from two editions in turn fails at the fifth change"
-    with Peers = Rankings { suppliers: six(), revisions: [acme_slips(999)] } {
+    with Peers = Rankings { suppliers: six(), spare_editions: [slipped()] } {
   Peers.turns["quality"] = ["e0", "e1"]
   allowance = each(11, 500)
   with_services(() => {
@@ -1439,7 +1439,7 @@ test "a service that answers from two editions in turn fails at the fifth change
 }
 
 test "each ranking may change four times in each run, besides at its check"
-    with Peers = Rankings { suppliers: six(), revisions: [acme_slips(999), acme_slips(999)] } {
+    with Peers = Rankings { suppliers: six(), spare_editions: [slipped(), slipped()] } {
   with_services(() => {
     for first in ["e1", "e2"] {
       for peer in ["quality", "punctuality"] {
@@ -1455,7 +1455,7 @@ test "each ranking may change four times in each run, besides at its check"
 
 test "changes count when lookups find them, and across failed tries"
     with Peers = Rankings { suppliers: late_leaders(), dropped: Set.of([6]) } {
-  Peers.revisions = [Revision { peer: "punctuality", after: 999, suppliers: late_leaders() }]
+  Peers.spare_editions = [late_leaders()]
   Peers.turns["punctuality"] = ["e0", "e1"]
   with_services(() => {
     run = best("--top 2")
@@ -1470,12 +1470,7 @@ test "whichever edition gives each answer, a run fails just at a ranking's fifth
   visits: [Visit; 2],
   more_requests: Early,
 ) with Peers = Rankings { suppliers: model.suppliers_of(editions[0]), point: 1.111111 } {
-  Peers.revisions = editions[1..].map(drawn => Revision {
-    peer: "quality",
-    after: 0,
-    suppliers: model.suppliers_of(drawn),
-  })
-
+  Peers.spare_editions = editions[1..].map(drawn => model.suppliers_of(drawn))
   Peers.turns["quality"] = turns.0.map(number => "e{number}")
   Peers.turns["punctuality"] = turns.1.map(number => "e{number}")
   with_services(() => {

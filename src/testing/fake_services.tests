@@ -7,18 +7,25 @@ import ../reading { Millionths }
 // A new edition of one ranking, which comes out once this many requests have been made in all.
 pub data Revision { peer: Text, after: Size, suppliers: List<Supplier> }
 
-// Each ranking starts at edition e0, which has `suppliers`. The revisions are e1, e2 and so on.
+// Each ranking starts at edition e0, which has `suppliers`. The revisions are e1, e2 and so on, and
+// the spare editions are numbered on from those.
 pub shared type Rankings {
   pub suppliers: List<Supplier> = [],
   pub revisions: List<Revision> = [],
   pub keeps_old_editions: Bool = false,
-  // Such a service answers from these editions, in rotation.
+
+  // A service that has turns answers from those editions in rotation, as several servers behind one
+  // address might. A spare edition never comes out by itself, so only a turn serves it.
   pub turns: Map<Text, List<Text>> = Map(),
+  pub spare_editions: List<List<Supplier>> = [],
+
   pub page_size: Size = 2,
-  pub point: Millionths = 1,
-  pub requests: Size = 0,
+  pub point: Millionths = 1,                    // What each point of a supplier's score is worth.
   pub dropped: Set<Int> = Set(),                // These requests, counted from 0, get no answer.
   pub refused: Map<Int, FakeResponse> = Map(),  // And these get the wrong one.
+
+  // The rest is what has happened.
+  pub requests: Size = 0,
   pub arrivals: List<Moment> = [],
   pub asked: List<Text> = [],
   pub told: [Told; 2] = [Told {}, Told {}],  // The first is the quality service's.
@@ -51,7 +58,7 @@ pub Rankings is Peers {
 
     is_quality = request.peer == "quality"
     entries = model.ranking(
-      suppliers_in(edition, @suppliers, @revisions),
+      @suppliers_in(edition),
       each => if is_quality { each.quality } else { each.punctuality },
       @point,
     )
@@ -100,7 +107,9 @@ pub fn Rankings.go_on(edit self, as_saved: Bool) {
   }
 }
 
-pub fn suppliers_in(edition: Str, first: [Supplier], revisions: [Revision]) -> List<Supplier> {
+pub fn Rankings.suppliers_in(self, edition: Str) -> List<Supplier> {
   number = edition[1..].to_int() else panic("that isn't one of the fake's editions")
-  if number == 0 { first } else { revisions[number - 1].suppliers }
+  if number == 0 { return @suppliers }
+  later = @revisions.map(each => each.suppliers) + @spare_editions
+  later[number - 1]
 }

@@ -2,7 +2,7 @@
 import server/scenarios { CommandResult, Peers }
 import ../model { Bounds, Supplier, Told }
 import ../standings { Billionths }
-import ./fake_services { Rankings, suppliers_in }
+import ./fake_services { Rankings }
 
 with Peers = Rankings {}
 
@@ -59,8 +59,8 @@ fn named_suppliers(run: CommandResult) -> List<Supplier> {
   named =
     run.stdout.lines().first_where(line => line.starts_with("Editions:")) else panic("no editions")
   words = named.replace(",", "").replace("(unread)", "e0").words().map(word => Text(word))
-  quality = suppliers_in(words[2], Peers.suppliers, Peers.revisions)
-  punctuality = suppliers_in(words[4], Peers.suppliers, Peers.revisions)
+  quality = Peers.suppliers_in(words[2])
+  punctuality = Peers.suppliers_in(words[4])
   Set.of((quality + punctuality).map(each => each.id)).keys().map(id => Supplier {
     id,
     quality: quality.first_where(each => each.id == id)?.quality,
