@@ -16,6 +16,10 @@ import ./testing/reports {
   bounds_in, check_both_scores, expect_all_that_was_told, expect_no_harm, model_places, places_in,
   rows,
 }
+import ./testing/samples {
+  Change, Early, Few, acme_slips, late_leaders, revisions_of, six, slipped, up_to_twelve,
+  weights_of,
+}
 
 with scenarios
 with Peers = Rankings {}
@@ -33,11 +37,16 @@ fn best(options: Str) -> CommandResult {
   )
 }
 
+// `weights` are in thousandths.
+fn weight_options(weights: (Int, Int)) -> Text {
+  (quality, punctuality) = (Thousandths.units(weights.0), Thousandths.units(weights.1))
+  "--quality-weight {quality} --punctuality-weight {punctuality}"
+}
+
 // Runs to the final list. Then it stops at each request on the way, once for want of an allowance
 // and once because that request fails. None of those lists may be settled already.
 fn check_every_ending(weights: (Int, Int), places: Int) {
-  options = "--top {places} --quality-weight {Thousandths.units(weights.0)}"
-    + " --punctuality-weight {Thousandths.units(weights.1)}"
+  options = "--top {places} {weight_options(weights)}"
   check_run(options, 0, weights, places)
 
   needed = Peers.requests
@@ -65,26 +74,6 @@ fn check_run(options: Str, exit_code: Int, weights: (Int, Int), places: Int) {
       expect bounds_in(run).count(row => row.low > 0) < places
     }
   }
-}
-
-fn six() -> List<Supplier> {
-  [
-    Supplier { id: "acme", quality: 95, punctuality: 90 },
-    Supplier { id: "bolt", quality: 80, punctuality: 91 },
-    Supplier { id: "cogs", quality: 91, punctuality: 80 },
-    Supplier { id: "dray", quality: 60, punctuality: 50 },
-    Supplier { id: "edge", quality: 40, punctuality: 70 },
-    Supplier { id: "flux", quality: 10, punctuality: none },
-  ]
-}
-
-// Two suppliers lead on quality, but are 50 pages down on punctuality.
-fn late_leaders() -> List<Supplier> {
-  crowd = List.filled_by(100, n => Supplier { id: "s{n}", quality: 100 - n, punctuality: 100 + n })
-  crowd + [
-    Supplier { id: "acme", quality: 900, punctuality: 20 },
-    Supplier { id: "bolt", quality: 890, punctuality: 40 },
-  ]
 }
 
 // ## Tests
@@ -178,14 +167,12 @@ test "it doesn't page through a ranking's long tail of equal low scores" with Pe
   })
 }
 
-type Few = Int where 1 <= it <= 4
-
 test "a final list matches the model, and one request fewer leaves every winner in contention" (
   drawn: List<Drawn>,
   weights: (Small, Few),
   places: Few,
   page_size: Few,
-) with Peers = Rankings { suppliers: model.suppliers_of(drawn.first_items(12)), page_size } {
+) with Peers = Rankings { suppliers: up_to_twelve(drawn), page_size } {
   options = "--quality-weight {weights.0} --punctuality-weight {weights.1} --top {places}"
   with_services(() => {
     run = best(options)
@@ -199,13 +186,6 @@ test "a final list matches the model, and one request fewer leaves every winner 
     expect_no_harm(short, (weights.0 * 1000, weights.1 * 1000), places)
   })
 }
-
-// The same six, but acme has dropped to the bottom on quality, and its old score must not count.
-fn slipped() -> List<Supplier> {
-  six().map(each => if each.id == "acme" { Supplier { ..each, quality: 1 } } else { each })
-}
-
-fn acme_slips(after: Size) -> Revision { Revision { peer: "quality", after, suppliers: slipped() } }
 
 test "a new edition is read from its top"
     with Peers = Rankings { suppliers: six(), revisions: [acme_slips(2)] } {
@@ -254,30 +234,20 @@ test "a ranking that never holds still ends the search before the allowance does
   })
 }
 
-type Early = Int where 0 <= it <= 9
-
 test "whenever editions change and wherever it stops, the report is that of the editions it names" (
   drawn: List<Drawn>,
-  changes: List<(Bool, Early, List<Drawn>)>,
+  changes: List<Change>,
   keeps_old_editions: Bool,
   thirds: (Small, Small),
   places: Few,
 )
     with Peers = Rankings {
-      suppliers: model.suppliers_of(drawn.first_items(12)),
+      suppliers: up_to_twelve(drawn),
+      revisions: revisions_of(changes.first_items(4)),
       keeps_old_editions,
       point: 1.111111,
     } {
-  for (is_quality, after, revised) in changes.first_items(4) {
-    peer = if is_quality { "quality" } else { "punctuality" }
-    Peers.revisions.push(Revision {
-      peer,
-      after,
-      suppliers: model.suppliers_of(revised.first_items(12)),
-    })
-  }
-
-  weights = if thirds == (0, 0) { (500, 500) } else { (thirds.0 * 333, thirds.1 * 333) }
+  weights = weights_of(thirds)
   with_services(() => check_every_ending(weights, places))
 }
 
@@ -833,7 +803,7 @@ test "a search that's split over several runs makes just the requests that one r
   places: Few,
   page_size: Few,
   allowances: List<Small>,
-) with Peers = Rankings { suppliers: model.suppliers_of(drawn.first_items(12)), page_size } {
+) with Peers = Rankings { suppliers: up_to_twelve(drawn), page_size } {
   options = "--quality-weight {weights.0} --punctuality-weight {weights.1} --top {places}"
   with_services(() => expect_same_when_split(options, allowances.first_items(5)))
 }
@@ -865,15 +835,8 @@ data Visit {
 // Makes one more run on the file, and expects its report and the file to match the model.
 fn check_visit(visit: Visit, more_requests: Size = 0) {
   allowance = visit.allowance + more_requests
-  weights = if visit.thirds == (0, 0) {
-    (500, 500)
-  } else {
-    (visit.thirds.0 * 333, visit.thirds.1 * 333)
-  }
-
-  options = "--top {visit.places} --allowance {allowance}"
-    + " --quality-weight {Thousandths.units(weights.0)}"
-    + " --punctuality-weight {Thousandths.units(weights.1)}"
+  weights = weights_of(visit.thirds)
+  options = "--top {visit.places} --allowance {allowance} {weight_options(weights)}"
     + (if visit.both_scores { " --both-scores" } else { "" })
 
   at_start = saved()
@@ -919,23 +882,16 @@ fn check_visit(visit: Visit, more_requests: Size = 0) {
 
 test "whatever the runs ask and whenever editions change, the reports and the file match the model" (
   drawn: List<Drawn>,
-  changes: List<(Bool, Early, List<Drawn>)>,
+  changes: List<Change>,
   keeps_old_editions: Bool,
   visits: List<Visit>,
 )
     with Peers = Rankings {
-      suppliers: model.suppliers_of(drawn.first_items(12)),
+      suppliers: up_to_twelve(drawn),
+      revisions: revisions_of(changes.first_items(3), stretch: 2),
       keeps_old_editions,
       point: 1.111111,
     } {
-  for (is_quality, after, revised) in changes.first_items(3) {
-    Peers.revisions.push(Revision {
-      peer: if is_quality { "quality" } else { "punctuality" },
-      after: 2 * after,
-      suppliers: model.suppliers_of(revised.first_items(12)),
-    })
-  }
-
   with_services(() => {
     for visit in visits.first_items(5) { check_visit(visit) }
   })
@@ -1201,25 +1157,18 @@ test "a ranking that's unread, or saved and not checked, gives no score"
 
 test "whenever editions change, both scores are true, and change neither the list nor the requests" (
   drawn: List<Drawn>,
-  changes: List<(Bool, Early, List<Drawn>)>,
+  changes: List<Change>,
   keeps_old_editions: Bool,
   weights: (Small, Small),
   places: Few,
   allowance: Early?,
 )
     with Peers = Rankings {
-      suppliers: model.suppliers_of(drawn.first_items(12)),
+      suppliers: up_to_twelve(drawn),
+      revisions: revisions_of(changes.first_items(4)),
       keeps_old_editions,
       point: 1.111111,
     } {
-  for (is_quality, after, revised) in changes.first_items(4) {
-    Peers.revisions.push(Revision {
-      peer: if is_quality { "quality" } else { "punctuality" },
-      after,
-      suppliers: model.suppliers_of(revised.first_items(12)),
-    })
-  }
-
   (quality, punctuality) = if weights == (0, 0) { (1, 1) } else { weights }
   options = "--quality-weight {quality} --punctuality-weight {punctuality} --top {places}"
     + " --allowance {allowance else 500}"
@@ -1372,10 +1321,7 @@ test "a saved list that's settled leaves an unread score as a range" {
 fn expect_final_within(requests: Int, weights: (Int, Int), suppliers: [Supplier]) {
   (Peers.suppliers, Peers.point, Peers.page_size) = (suppliers, 0.000001, 50)
   with_services(() => {
-    run = best(
-      "--allowance {requests} --quality-weight {Thousandths.units(weights.0)}"
-        + " --punctuality-weight {Thousandths.units(weights.1)}"
-    )
+    run = best("--allowance {requests} {weight_options(weights)}")
     expect run.exit_code == 0 and places_in(run) == model_places(suppliers, weights, 10)
   })
 }
