@@ -1,16 +1,13 @@
 // These tests run the real main against two fake services, on a simulated network and clock.
-import codec
-import json { Json }
-import sha256
 import sim
 import tasks
 import server/scenarios {
-  Behavior, CommandResult, FakeResponse, Peers, checkpoint, main_host, peer_address, read_file,
-  remove_file, run_command, set_peer, set_peer_behavior, write_file,
+  Behavior, CommandResult, FakeResponse, Peers, checkpoint, main_host, peer_address, remove_file,
+  run_command, set_peer, set_peer_behavior, write_file,
 }
-import ./knowledge { Thousandths }
 import ./model { Drawn, Small, Supplier }
-import ./reading { Entry, Lookup, Millionths, Page }
+import ./reading { Millionths }
+import ./testing/command { best, fill_disk, offline, saved, saved_answers, saving, weight_options }
 import ./testing/fake_services { Rankings, Revision }
 import ./testing/reports {
   bounds_in, check_both_scores, expect_all_that_was_told, expect_no_harm, model_places, places_in,
@@ -25,23 +22,9 @@ import ./testing/samples {
 with scenarios
 with Peers = Rankings {}
 
-// ## Running the command
-
-fn with_services(story: fn()) {
+pub fn with_services(story: fn()) {
   for name in ["quality", "punctuality"] { _ = peer_address(name) }
   scenarios.run(main, autostart: false, story)
-}
-
-fn best(options: Str) -> CommandResult {
-  run_command(
-    "--quality {peer_address("quality")} --punctuality {peer_address("punctuality")} {options}"
-  )
-}
-
-// `weights` are in thousandths.
-fn weight_options(weights: (Int, Int)) -> Text {
-  (quality, punctuality) = (Thousandths.units(weights.0), Thousandths.units(weights.1))
-  "--quality-weight {quality} --punctuality-weight {punctuality}"
 }
 
 // Runs to the final list. Then it stops at each request on the way, once for want of an allowance
@@ -76,8 +59,6 @@ fn check_run(options: Str, exit_code: Int, weights: (Int, Int), places: Int) {
     }
   }
 }
-
-// ## Tests
 
 test "it lists the winners and their ties without reading everything"
     with Peers = Rankings { suppliers: six() } {
@@ -486,16 +467,6 @@ test "bad options are refused before any request" with Peers = Rankings {} {
   })
 }
 
-// ## Going on from a file while the services are down
-
-// Runs the command on a file that has these contents, or is missing, and expects it to stay so.
-fn offline(options: Str, contents: Str? = half_read, urls: Str = closed_ports) -> CommandResult {
-  if contents is some(text) { write_file("read.json", text) }
-  run = run_command("{urls} --saved read.json {options}")
-  expect read_file("read.json") == contents
-  run
-}
-
 test "a list that the saved answers settle costs nothing, whatever its weights" {
   with_services(() => {
     even = """
@@ -614,29 +585,6 @@ test "--as-saved needs a file" {
   })
 }
 
-// ## Saving, and going on
-
-// The file, as README.md describes it.
-data SavedRanking is Json { service: Text, pages: List<Page>, lookups: List<Lookup> }
-data Saved is Json { quality: SavedRanking?, punctuality: SavedRanking? }
-
-fn saved() -> Saved { json.decode_strict<Saved>(read_file("read.json") else "\{}") }
-
-// Names each saved answer, with those of the quality service first.
-fn saved_answers() -> List<Text> {
-  var names = List<Text>()
-  for (peer, held) in [("quality", saved().quality), ("punctuality", saved().punctuality)] {
-    ranking = held else continue
-    expect ranking.service == codec.hex(sha256.sha256(peer_address(peer)))
-    names += ranking.pages.map(page => "{peer} {page.offset} {page.edition}")
-    names += ranking.lookups.map(lookup => "{peer} {lookup.id} {lookup.edition}")
-  }
-
-  names
-}
-
-fn saving(options: Str) -> CommandResult { best("--saved read.json {options}") }
-
 fn disk_changes() -> Int { main_host().edit_disk(disk => disk.changes_tried) }
 
 test "a second run only pays for its checks, and writes nothing"
@@ -735,8 +683,6 @@ test "a check that has to be tried again still brings in what's saved"
   })
 }
 
-fn fill_disk() { main_host().edit_disk(disk => disk.free_bytes = 0) }
-
 test "if saving fails, it makes no more requests, and reports what it has"
     with Peers = Rankings { suppliers: six() } {
   with_services(() => {
@@ -772,8 +718,6 @@ test "if a contradiction can't be dropped from the file, it gives both reasons"
     expect run.stderr.contains("the quality service") and run.stderr.contains("couldn't be saved")
   })
 }
-
-// ## Many runs on one file
 
 test "a search that's split over several runs makes just the requests that one run would" (
   drawn: List<Drawn>,
@@ -888,8 +832,6 @@ test "saved lookups are reused under other weights, until their edition changes"
   })
 }
 
-// ## Runs that are killed, fail or overlap
-
 test "whatever fails, the next run accepts the file, and at most the last request is lost"
     with Peers = Rankings { suppliers: late_leaders() } {
   with_services(() => {
@@ -959,8 +901,6 @@ test "wherever a run is suspended, another waits at most 30 s for it, and it can
     expect held_up > 0
   })
 }
-
-// ## Showing both scores
 
 test "--both-scores shows each winner's scores before the weights" {
   with_services(() => {
@@ -1148,8 +1088,6 @@ test "the help describes --both-scores" {
   })
 }
 
-// ## Lists that a few more answers would settle
-
 test "two newcomers are the only contenders, and two lookups settle their list" {
   options = "--as-saved --quality-weight 0.8 --punctuality-weight 0.2 --top 1"
   quality = Part { total: 5002, pages: ["new0 100, new1 100, s47 49.99"] }
@@ -1248,8 +1186,6 @@ test "a saved list that's settled leaves an unread score as a range" {
   })
 }
 
-// ## What a search may cost
-
 // Expects the right list in at most this many requests. The suppliers' scores are in millionths.
 fn expect_final_within(requests: Int, weights: (Int, Int), suppliers: [Supplier]) {
   (Peers.suppliers, Peers.point, Peers.page_size) = (suppliers, 0.000001, 50)
@@ -1289,8 +1225,6 @@ test "it doesn't page through a ranking in search of twelve newcomers" with Peer
 
   expect_final_within(14, (800, 200), established + newcomers)
 }
-
-// ## Editions that keep changing
 
 test "a service that answers from two editions in turn fails at the fifth change"
     with Peers = Rankings { suppliers: six(), spare_editions: [slipped()] } {
