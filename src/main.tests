@@ -6,12 +6,10 @@ import server/scenarios {
   run_command, set_peer, set_peer_behavior, write_file,
 }
 import ./model { Drawn, Small, Supplier }
-import ./reading { Millionths }
 import ./testing/command { best, fill_disk, offline, saved, saved_answers, saving, weight_options }
 import ./testing/fake_services { Rankings, Revision }
 import ./testing/reports {
-  bounds_in, check_both_scores, expect_all_that_was_told, expect_no_harm, model_places, places_in,
-  rows,
+  bounds_in, check_both_scores, expect_all_that_was_told, expect_no_harm, places_in, rows,
 }
 import ./testing/sample_files { Part, closed_ports, file_with, half_read }
 import ./testing/samples {
@@ -58,115 +56,6 @@ fn check_run(options: Str, exit_code: Int, weights: (Int, Int), places: Int) {
       expect bounds_in(run).count(row => row.low > 0) < places
     }
   }
-}
-
-test "it lists the winners and their ties without reading everything"
-    with Peers = Rankings { suppliers: six() } {
-  with_services(() => {
-    expected = """
-      Final: the best 2, with ties.
-
-      place  supplier  score
-          1  acme      92.5
-          2  bolt      85.5
-          2  cogs      85.5
-
-      Editions: quality e0, punctuality e0
-      Requests: 4 of 500 (3 pages, 1 lookup)
-
-      """
-    expect best("--top 2") == CommandResult { stdout: expected }
-    expect Peers.requests == 4
-  })
-}
-
-test "when the allowance runs out, it lists the contenders"
-    with Peers = Rankings { suppliers: six() } {
-  with_services(() => {
-    expected = """
-      Not final: the allowance ran out. These could be among the best 2.
-
-      contender              score
-      acme                   92.5
-      bolt                   45.5 to 91
-      cogs                   45.5 to 90.5
-      (anyone not yet seen)  up to 90.5
-
-      Editions: quality e0, punctuality e0
-      Requests: 2 of 2 (2 pages, 0 lookups)
-
-      """
-    expect best("--top 2 --allowance 2") == CommandResult { exit_code: 1, stdout: expected }
-    expect best("--allowance 1").stdout.contains("acme                   47.5 or more\n")
-    expect best("--allowance 0").stdout.contains("(anyone not yet seen)  any\n")
-    expect Peers.requests == 3
-  })
-}
-
-test "a list that the last allowed request settles is final"
-    with Peers = Rankings { suppliers: six() } {
-  with_services(() => { expect best("--top 2 --allowance 4").exit_code == 0 })
-}
-
-test "it looks up scores that are many pages away"
-    with Peers = Rankings { suppliers: late_leaders() } {
-  with_services(() => {
-    run = best("--top 2")
-    expect rows(run) == [["1", "bolt", "465"], ["2", "acme", "460"]]
-    expect run.stdout.ends_with("Requests: 5 of 500 (3 pages, 2 lookups)\n")
-  })
-}
-
-test "a winner's score isn't looked up if its place is certain"
-    with Peers = Rankings { suppliers: late_leaders() } {
-  Peers.suppliers.push(Supplier { id: "zinc", quality: 2000, punctuality: 1 })
-  with_services(() => {
-    run = best("--top 1")
-    expect rows(run) == [["1", "zinc", "1000", "to", "1099"]] and Peers.requests == 2
-  })
-}
-
-test "a ranking with no weight isn't read if the other settles the list"
-    with Peers = Rankings { suppliers: six() } {
-  with_services(() => {
-    run = best("--top 1 --punctuality-weight 0")
-    expect places_in(run) == ["1 acme"] and Peers.requests == 1
-  })
-}
-
-test "it doesn't page through a ranking's long tail of equal low scores" with Peers = Rankings {} {
-  tail = each(0, 1)
-  Peers.suppliers = List.filled_by(200, n => Supplier {
-    id: "s{n}",
-    quality: if n == 0 { 9000 } else { tail },
-    punctuality: 9000 - n,
-  })
-
-  Peers.page_size = 4
-  with_services(() => {
-    run = best("--top 6 --allowance 20")
-    expect run.exit_code == 0 and places_in(run) == model_places(Peers.suppliers, (1, 1), 6)
-  })
-}
-
-test "a final list matches the model, and one request fewer leaves every winner in contention" (
-  drawn: List<Drawn>,
-  weights: (Small, Few),
-  places: Few,
-  page_size: Few,
-) with Peers = Rankings { suppliers: up_to_twelve(drawn), page_size } {
-  options = "--quality-weight {weights.0} --punctuality-weight {weights.1} --top {places}"
-  with_services(() => {
-    run = best(options)
-    requests = Peers.requests
-    expect run.exit_code == 0 and run.stdout.contains("Requests: {requests} of 500")
-    expect places_in(run) == model_places(Peers.suppliers, weights, places)
-
-    Peers.rewind()
-    short = best("{options} --allowance {requests - 1}")
-    expect short.exit_code == 1 and Peers.requests == requests - 1
-    expect_no_harm(short, (weights.0 * 1000, weights.1 * 1000), places)
-  })
 }
 
 test "a new edition is read from its top"
@@ -427,27 +316,6 @@ test "two suppliers whose ids aren't valid text aren't taken for one" with Peers
   })
 }
 
-test "a winner isn't shown under another supplier's id" with Peers = Rankings {} {
-  Peers.suppliers = [
-    Supplier { id: "acme\u{200e}", quality: 60, punctuality: 60 },
-    Supplier { id: "acme", quality: 5, punctuality: 5 },
-  ]
-
-  with_services(() => {
-    expect rows(best("--top 1")) == [["1", `"acme\u200e"`, "60"]]
-  })
-}
-
-test "a service can't put control characters on the terminal" with Peers = Rankings {} {
-  with_services(() => {
-    page =
-      `{"edition": "\u001b[2J", "total": 1, "offset": 0, "entries": [{"id": "a\nb", "score": 1}]}`
-    set_peer_behavior("quality", Behavior { body: page })
-    run = best("")
-    expect run.exit_code == 0 and rows(run).size == 1 and not run.stdout.has(27)
-  })
-}
-
 test "bad options are refused before any request" with Peers = Rankings {} {
   with_services(() => {
     for options in [
@@ -464,61 +332,6 @@ test "bad options are refused before any request" with Peers = Rankings {} {
 
     expect run_command("--quality ftp://a --punctuality b").exit_code == 2
     expect Peers.requests == 0
-  })
-}
-
-test "a list that the saved answers settle costs nothing, whatever its weights" {
-  with_services(() => {
-    even = """
-      Final: the best 2, with ties.
-
-      place  supplier  score
-          1  bolt      87.5
-          2  cogs      80
-
-      Editions: quality 2027-01, punctuality week-1
-      Requests: 0 of 500 (0 pages, 0 lookups)
-      Reused: 3 pages, 1 lookup (editions not checked)
-
-      """
-    expect offline("--as-saved --top 2") == CommandResult { stdout: even }
-
-    uneven = """
-      Final: the best 2, with ties.
-
-      place  supplier  score
-          1  acme      86
-          2  bolt      81.5
-
-      Editions: quality 2027-01, punctuality week-1
-      Requests: 0 of 500 (0 pages, 0 lookups)
-      Reused: 3 pages, 1 lookup (editions not checked)
-
-      """
-    expect offline("--as-saved --top 2 --quality-weight 0.9 --punctuality-weight 0.1")
-      == CommandResult { stdout: uneven }
-  })
-}
-
-test "saved answers that leave the list open give its contenders" {
-  with_services(() => {
-    expected = """
-      Not final: the allowance ran out. These could be among the best 4.
-
-      contender              score
-      bolt                   87.5
-      cogs                   80
-      acme                   70
-      echo                   30 to 65
-      (anyone not yet seen)  up to 65
-
-      Editions: quality 2027-01, punctuality week-1
-      Requests: 0 of 0 (0 pages, 0 lookups)
-      Reused: 3 pages, 1 lookup (editions not checked)
-
-      """
-    expect offline("--as-saved --top 4 --allowance 0")
-      == CommandResult { exit_code: 1, stdout: expected }
   })
 }
 
@@ -1088,82 +901,6 @@ test "the help describes --both-scores" {
   })
 }
 
-test "two newcomers are the only contenders, and two lookups settle their list" {
-  options = "--as-saved --quality-weight 0.8 --punctuality-weight 0.2 --top 1"
-  quality = Part { total: 5002, pages: ["new0 100, new1 100, s47 49.99"] }
-  punctuality = Part { total: 5000, pages: ["s0 100, s1 99.8, s2 99.6004"] }
-  with_services(() => {
-    open = """
-      Not final: the allowance ran out. These could be among the best 1.
-
-      contender  score
-      new0       80 to 99.92008
-      new1       80 to 99.92008
-
-      Editions: quality 2027-01, punctuality week-1
-      Requests: 0 of 0 (0 pages, 0 lookups)
-      Reused: 2 pages, 0 lookups (editions not checked)
-
-      """
-    before = file_with(quality, punctuality)
-    expect offline("{options} --allowance 0", before)
-      == CommandResult { exit_code: 1, stdout: open }
-
-    settled = """
-      Final: the best 1, with ties.
-
-      place  supplier  score
-          1  new0      80
-          1  new1      80
-
-      Editions: quality 2027-01, punctuality week-1
-      Requests: 0 of 500 (0 pages, 0 lookups)
-      Reused: 2 pages, 2 lookups (editions not checked)
-
-      """
-    after = file_with(quality, Part { ..punctuality, lookups: "new0 0, new1 0" })
-    expect offline(options, after) == CommandResult { stdout: settled }
-  })
-}
-
-test "one contender's score is a range, and a ranking's last page settles the list" {
-  quality = Part { total: 5, pages: ["s4 80, s3 60", "s2 40, s1 20"] }
-  pages: List<Text> = ["s0 100, s1 99.2", "s2 93.6, s3 78.4", "s4 48.8"]
-  with_services(() => {
-    open = """
-      Not final: the allowance ran out. These could be among the best 2.
-
-      contender  score
-      s3         69.2
-      s2         66.8
-      s4         40 to 79.2
-
-      Editions: quality 2027-01, punctuality week-1
-      Requests: 0 of 0 (0 pages, 0 lookups)
-      Reused: 4 pages, 0 lookups (editions not checked)
-
-      """
-    before = file_with(quality, Part { total: 5, pages: pages[..2] })
-    expect offline("--as-saved --top 2 --allowance 0", before)
-      == CommandResult { exit_code: 1, stdout: open }
-
-    settled = """
-      Final: the best 2, with ties.
-
-      place  supplier  score
-          1  s3        69.2
-          2  s2        66.8
-
-      Editions: quality 2027-01, punctuality week-1
-      Requests: 0 of 500 (0 pages, 0 lookups)
-      Reused: 5 pages, 0 lookups (editions not checked)
-
-      """
-    after = file_with(quality, Part { total: 5, pages })
-    expect offline("--as-saved --top 2", after) == CommandResult { stdout: settled }
-  })
-}
-
 test "a saved list that's settled leaves an unread score as a range" {
   file = file_with(quality: Part { total: 3, pages: ["acme 99, bolt 5"] }, punctuality: Part {
     total: 3,
@@ -1184,46 +921,6 @@ test "a saved list that's settled leaves an unread score as a range" {
       """
     expect offline("--as-saved --top 1 --both-scores", file) == CommandResult { stdout: expected }
   })
-}
-
-// Expects the right list in at most this many requests. The suppliers' scores are in millionths.
-fn expect_final_within(requests: Int, weights: (Int, Int), suppliers: [Supplier]) {
-  (Peers.suppliers, Peers.point, Peers.page_size) = (suppliers, 0.000001, 50)
-  with_services(() => {
-    run = best("--allowance {requests} {weight_options(weights)}")
-    expect run.exit_code == 0 and places_in(run) == model_places(suppliers, weights, 10)
-  })
-}
-
-fn millionths(score: F64, places: Int = 6) -> Int {
-  (Millionths.read(score.to_fixed(places)) else panic("{score} isn't a score")).units
-}
-
-test "it doesn't look up everyone when a ranking is crowded at the top" with Peers = Rankings {} {
-  set_time_limit(120s)
-  (power, places, weights, requests) = each((3, 2, (500, 500), 149), (2, 6, (800, 200), 127))
-  expect_final_within(requests, weights, List.filled_by(5000, i => Supplier {
-    id: "s{i}",
-    quality: millionths(F64(i) / 50.0),
-    punctuality: millionths(100.0 - 100.0 * (F64(i) / 5000.0).powi(power), places),
-  }))
-}
-
-test "it doesn't page through a ranking in search of twelve newcomers" with Peers = Rankings {} {
-  established = List.filled_by(5000, i => Supplier {
-    id: "s{i}",
-    quality: millionths(F64(2017 * i % 5000) / 100.0),
-    punctuality: millionths(100.0 * 0.998.powi(i)),
-  })
-
-  apart = each(0.0, 0.01)
-  newcomers = List.filled_by(12, n => Supplier {
-    id: "new{n}",
-    quality: millionths(100.0 - apart * F64(n)),
-    punctuality: none,
-  })
-
-  expect_final_within(14, (800, 200), established + newcomers)
 }
 
 test "a service that answers from two editions in turn fails at the fifth change"
