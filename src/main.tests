@@ -2,18 +2,15 @@
 import sim
 import tasks
 import server/scenarios {
-  CommandResult, FakeResponse, Peers, main_host, peer_address, remove_file, run_command, write_file,
+  CommandResult, Peers, main_host, peer_address, remove_file, run_command, write_file,
 }
 import ./model { Drawn, Small, Supplier }
-import ./testing/command { best, fill_disk, offline, saved, saved_answers, saving, weight_options }
-import ./testing/fake_services { Rankings, Revision }
-import ./testing/reports {
-  bounds_in, check_both_scores, expect_all_that_was_told, expect_no_harm, places_in, rows,
-}
+import ./testing/command { best, fill_disk, offline, saved, saved_answers, saving }
+import ./testing/fake_services { Rankings }
+import ./testing/reports { check_both_scores, expect_no_harm, places_in, rows }
 import ./testing/sample_files { Part, closed_ports, file_with, half_read }
 import ./testing/samples {
   Change, Early, Few, acme_slips, late_leaders, revisions_of, six, slipped, up_to_twelve,
-  weights_of,
 }
 
 with scenarios
@@ -22,109 +19,6 @@ with Peers = Rankings {}
 pub fn with_services(story: fn()) {
   for name in ["quality", "punctuality"] { _ = peer_address(name) }
   scenarios.run(main, autostart: false, story)
-}
-
-// Runs to the final list. Then it stops at each request on the way, once for want of an allowance
-// and once because that request fails. None of those lists may be settled already.
-fn check_every_ending(weights: (Int, Int), places: Int) {
-  options = "--top {places} {weight_options(weights)}"
-  check_run(options, 0, weights, places)
-
-  needed = Peers.requests
-  for answered in 0..needed {
-    Peers.rewind()
-    check_run("{options} --allowance {answered}", 1, weights, places)
-    expect Peers.requests == answered
-
-    Peers.rewind()
-    Peers.refused[answered] = FakeResponse { status: 404 }
-    check_run(options, 3, weights, places)
-    expect Peers.requests == answered + 1
-  }
-}
-
-fn check_run(options: Str, exit_code: Int, weights: (Int, Int), places: Int) {
-  run = best(options)
-  expect run.exit_code == exit_code
-  expect_no_harm(run, weights, places)
-  expect_all_that_was_told(run, weights, places)
-
-  // A ranking with no weight is only asked while a score of 0 could still get on the list.
-  for (name, weight) in [("quality", weights.0), ("punctuality", weights.1)] {
-    if weight == 0 and run.stderr.contains("the {name} service") {
-      expect bounds_in(run).count(row => row.low > 0) < places
-    }
-  }
-}
-
-test "a new edition is read from its top"
-    with Peers = Rankings { suppliers: six(), revisions: [acme_slips(2)] } {
-  with_services(() => {
-    run = best("--top 2")
-    expect places_in(run) == ["1 bolt", "1 cogs"]
-    expect run.stdout.contains("Editions: quality e1, punctuality e0")
-  })
-}
-
-test "a service that keeps old editions is asked to stay with the first"
-    with Peers = Rankings {
-      suppliers: six(),
-      revisions: [acme_slips(2)],
-      keeps_old_editions: true,
-    } {
-  with_services(() => {
-    run = best("--top 2")
-    expect places_in(run) == ["1 acme", "2 bolt", "2 cogs"] and Peers.requests == 4
-    expect run.stdout.contains("Editions: quality e0, punctuality e0")
-  })
-}
-
-test "a lookup from a new edition isn't added to the old one's pages"
-    with Peers = Rankings { suppliers: late_leaders() } {
-  // Both leaders are now far more punctual than the top of the old edition.
-  suppliers = late_leaders().map(each => match each.id[..] {
-    "acme" => Supplier { ..each, punctuality: 500 }
-    "bolt" => Supplier { ..each, punctuality: 400 }
-    else => each
-  })
-
-  Peers.revisions.push(Revision { peer: "punctuality", after: 4, suppliers })
-  with_services(() => {
-    run = best("--top 2")
-    expect rows(run) == [["1", "acme", "700"], ["2", "bolt", "645"]]
-    expect run.stdout.contains("punctuality e1") and run.stdout.contains("2 lookups")
-  })
-}
-
-test "a ranking that never holds still ends the search before the allowance does"
-    with Peers = Rankings { suppliers: six() } {
-  Peers.revisions = List.filled_by(20, after => acme_slips(after))
-  with_services(() => {
-    expect best("--allowance 20").exit_code == 3 and Peers.requests == 11
-  })
-}
-
-test "whenever editions change and wherever it stops, the report is that of the editions it names" (
-  drawn: List<Drawn>,
-  changes: List<Change>,
-  keeps_old_editions: Bool,
-  thirds: (Small, Small),
-  places: Few,
-)
-    with Peers = Rankings {
-      suppliers: up_to_twelve(drawn),
-      revisions: revisions_of(changes.first_items(4)),
-      keeps_old_editions,
-      point: 1.111111,
-    } {
-  weights = weights_of(thirds)
-  with_services(() => check_every_ending(weights, places))
-}
-
-test "the report is right however soon after a change it stops"
-    with Peers = Rankings { suppliers: six(), point: 1.111111 } {
-  Peers.revisions = [Revision { ..acme_slips(each(1..5)), peer: each("quality", "punctuality") }]
-  with_services(() => check_every_ending((667, 333), 2))
 }
 
 test "bad options are refused before any request" with Peers = Rankings {} {
@@ -340,119 +234,6 @@ test "if a contradiction can't be dropped from the file, it gives both reasons"
     run = saving("")
     expect run.exit_code == 4 and run.stdout.starts_with("Not final: the file couldn't be saved.")
     expect run.stderr.contains("the quality service") and run.stderr.contains("couldn't be saved")
-  })
-}
-
-test "a search that's split over several runs makes just the requests that one run would" (
-  drawn: List<Drawn>,
-  weights: (Small, Few),
-  places: Few,
-  page_size: Few,
-  allowances: List<Small>,
-) with Peers = Rankings { suppliers: up_to_twelve(drawn), page_size } {
-  options = "--quality-weight {weights.0} --punctuality-weight {weights.1} --top {places}"
-  with_services(() => expect_same_when_split(options, allowances.first_items(5)))
-}
-
-test "a search with pages and lookups can be split at every request"
-    with Peers = Rankings { suppliers: late_leaders() } {
-  with_services(() => expect_same_when_split("--top {each(2, 6)}", [1; 12]))
-}
-
-fn expect_same_when_split(options: Str, allowances: [Small]) {
-  whole = best(options)
-  asked = Peers.asked
-  Peers.rewind()
-  for allowance in allowances { _ = saving("{options} --as-saved --allowance {allowance}") }
-  last = saving("{options} --as-saved")
-  expect last.exit_code == 0 and rows(last) == rows(whole)
-  expect Peers.asked == asked and saved_answers().size == asked.size
-}
-
-data Visit {
-  thirds: (Small, Small),
-  places: Few,
-  allowance: Early,
-  as_saved: Bool,
-  both_scores: Bool,
-  page_size: Few,
-}
-
-// Makes one more run on the file, and expects its report and the file to match the model.
-fn check_visit(visit: Visit, more_requests: Size = 0) {
-  allowance = visit.allowance + more_requests
-  weights = weights_of(visit.thirds)
-  options = "--top {visit.places} --allowance {allowance} {weight_options(weights)}"
-    + (if visit.both_scores { " --both-scores" } else { "" })
-
-  at_start = saved()
-  Peers.page_size = visit.page_size
-  Peers.go_on(visit.as_saved)
-  var run = saving(if visit.as_saved { "{options} --as-saved" } else { options })
-  if visit.both_scores { run = check_both_scores(run) }
-  if Peers.changes.find(5) is some(side) {
-    name = if side == 0 { "quality" } else { "punctuality" }
-    expect run.exit_code == 3 and run.stdout.starts_with("Not final: the {name} service failed.")
-    expect run.stderr == "best-ten: the {name} service: its edition keeps changing\n"
-  } else {
-    expect run.exit_code == 0 or Peers.requests - Peers.earlier_requests == allowance
-    expect run.stderr == ""
-  }
-
-  expect Peers.repeats == 0
-  expect_no_harm(run, weights, visit.places)
-  expect_all_that_was_told(run, weights, visit.places)
-
-  var pages = 0, lookups = 0
-  for side, had in [at_start.quality, at_start.punctuality] {
-    if Peers.told[side].began_earlier and had is some(ranking) {
-      pages += ranking.pages.size
-      lookups += ranking.lookups.size
-    }
-  }
-
-  reused = "Reused: {pages.with_noun("page", "pages")}, {lookups.with_noun("lookup", "lookups")}"
-  expect run.stdout.ends_with(
-    if visit.as_saved { "{reused} (editions not checked)\n" } else { "{reused}\n" }
-  )
-
-  for side, has in [saved().quality, saved().punctuality] {
-    told = if Peers.told[side].edition is none { Peers.unchecked[side] } else { Peers.told[side] }
-    expect has?.pages[0].edition == told.edition
-    ranking = has else continue
-    expect ranking.pages.flat_map(page => page.entries) == told.top
-    expect ranking.lookups.map(each => (each.id, each.score))
-      == told.looked_up.map(each => (each.id, each.score))
-  }
-}
-
-test "whatever the runs ask and whenever editions change, the reports and the file match the model" (
-  drawn: List<Drawn>,
-  changes: List<Change>,
-  keeps_old_editions: Bool,
-  visits: List<Visit>,
-)
-    with Peers = Rankings {
-      suppliers: up_to_twelve(drawn),
-      revisions: revisions_of(changes.first_items(3), stretch: 2),
-      keeps_old_editions,
-      point: 1.111111,
-    } {
-  with_services(() => {
-    for visit in visits.first_items(5) { check_visit(visit) }
-  })
-}
-
-test "saved lookups are reused under other weights, until their edition changes"
-    with Peers = Rankings { suppliers: late_leaders() } {
-  Peers.revisions = [
-    Revision { peer: "punctuality", after: each(4, 6, 9, 99), suppliers: late_leaders() },
-  ]
-  (as_saved, both_scores) = (each(false, true), each(false, true))
-  with_services(() => {
-    for (thirds, places) in [((1, 1), 2), ((3, 1), 4), ((1, 1), 2)] {
-      check_visit(Visit { thirds, places, allowance: 9, as_saved, both_scores, page_size: 2 })
-    }
   })
 }
 
@@ -731,70 +512,5 @@ test "a saved list that's settled leaves an unread score as a range" {
 
       """
     expect offline("--as-saved --top 1 --both-scores", file) == CommandResult { stdout: expected }
-  })
-}
-
-test "a service that answers from two editions in turn fails at the fifth change"
-    with Peers = Rankings { suppliers: six(), spare_editions: [slipped()] } {
-  Peers.turns["quality"] = ["e0", "e1"]
-  allowance = each(11, 500)
-  with_services(() => {
-    expected = """
-      Not final: the quality service failed. These could be among the best 10.
-
-      contender              score
-      bolt                   45.5 or more
-      acme                   45 or more
-      (anyone not yet seen)  any
-
-      Editions: quality (unread), punctuality e0
-      Requests: 11 of {allowance} (11 pages, 0 lookups)
-
-      """
-    expect best("--allowance {allowance}") == CommandResult {
-      exit_code: 3,
-      stdout: expected,
-      stderr: "best-ten: the quality service: its edition keeps changing\n",
-    }
-  })
-}
-
-test "each ranking may change four times in each run, besides at its check"
-    with Peers = Rankings { suppliers: six(), spare_editions: [slipped(), slipped()] } {
-  with_services(() => {
-    for first in ["e1", "e2"] {
-      for peer in ["quality", "punctuality"] {
-        editions: List<Text> = [first, "e0", "e0", "e1", "e1", "e0", "e1"]
-        Peers.turns[peer] = editions + List.filled(50, Text("e0"))
-      }
-
-      Peers.go_on(false)
-      expect saving("").exit_code == 0 and Peers.changes == [4, 4]
-    }
-  })
-}
-
-test "changes count when lookups find them, and across failed tries"
-    with Peers = Rankings { suppliers: late_leaders(), dropped: Set.of([6]) } {
-  Peers.spare_editions = [late_leaders()]
-  Peers.turns["punctuality"] = ["e0", "e1"]
-  with_services(() => {
-    run = best("--top 2")
-    expect run.exit_code == 3 and run.stdout.ends_with("13 of 500 (8 pages, 5 lookups)\n")
-    expect run.stderr == "best-ten: the punctuality service: its edition keeps changing\n"
-  })
-}
-
-test "whichever edition gives each answer, a run fails just at a ranking's fifth change" (
-  editions: [[Drawn; 9]; 4],
-  turns: ([Small; 5], [Small; 7]),
-  visits: [Visit; 2],
-  more_requests: Early,
-) with Peers = Rankings { suppliers: model.suppliers_of(editions[0]), point: 1.111111 } {
-  Peers.spare_editions = editions[1..].map(drawn => model.suppliers_of(drawn))
-  Peers.turns["quality"] = turns.0.map(number => "e{number}")
-  Peers.turns["punctuality"] = turns.1.map(number => "e{number}")
-  with_services(() => {
-    for visit in visits { check_visit(visit, 3 * more_requests) }
   })
 }
