@@ -32,6 +32,13 @@ test "bad options are refused before any request" with Peers = Rankings {} {
   })
 }
 
+test "the weights can't both be 0" {
+  with_services(() => {
+    run = run_command("{closed_ports} --quality-weight 0 --punctuality-weight 0")
+    expect run.exit_code == 2 and run.stdout == "" and run.stderr.contains("weights")
+  })
+}
+
 test "--as-saved needs a file" {
   with_services(() => {
     run = run_command("{closed_ports} --as-saved")

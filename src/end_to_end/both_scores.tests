@@ -215,3 +215,22 @@ test "a ranking that's unread, or saved and not checked, gives no score"
     expect run.stdout.contains("quality (unread)") and Peers.requests == 3
   })
 }
+
+test "a ranking that has no weight and isn't in the file gives no score" {
+  file = file_with(quality: Part { total: 3, pages: ["acme 90, bolt 80"] })
+  with_services(() => {
+    expected = """
+      Final: the best 1, with ties.
+
+      place  supplier  quality  punctuality  score
+          1  acme      90       0 or more    90
+
+      Editions: quality 2027-01, punctuality (unread)
+      Requests: 0 of 500 (0 pages, 0 lookups)
+      Reused: 1 page, 0 lookups (editions not checked)
+
+      """
+    options = "--as-saved --top 1 --quality-weight 1 --punctuality-weight 0 --both-scores"
+    expect offline(options, file) == CommandResult { stdout: expected }
+  })
+}

@@ -79,7 +79,7 @@ test "a final list matches the model, and one request fewer leaves every winner 
   })
 }
 
-// ## From a file, with no request
+// ## From a file, while the services are down
 
 test "a list that the saved answers settle costs nothing, whatever its weights" {
   with_services(() => {
@@ -212,6 +212,97 @@ test "one contender's score is a range, and a ranking's last page settles the li
   })
 }
 
+test "contenders have no upper bound while a ranking is unread, whatever stopped the search" {
+  file = file_with(quality: Part { total: 3, pages: ["acme 90, bolt 80"] })
+  with_services(() => {
+    spent = """
+      Not final: the allowance ran out. These could be among the best 1.
+
+      contender              score
+      acme                   45 or more
+      bolt                   40 or more
+      (anyone not yet seen)  any
+
+      Editions: quality 2027-01, punctuality (unread)
+      Requests: 0 of 0 (0 pages, 0 lookups)
+      Reused: 1 page, 0 lookups (editions not checked)
+
+      """
+    expect offline("--as-saved --top 1 --allowance 0", file)
+      == CommandResult { exit_code: 1, stdout: spent }
+
+    down = """
+      Not final: the punctuality service failed. These could be among the best 1.
+
+      contender              score
+      acme                   45 or more
+      bolt                   40 or more
+      (anyone not yet seen)  any
+
+      Editions: quality 2027-01, punctuality (unread)
+      Requests: 3 of 500 (3 pages, 0 lookups)
+      Reused: 1 page, 0 lookups (editions not checked)
+
+      """
+    run = offline("--as-saved --top 1", file)
+    expect run.exit_code == 3 and run.stdout == down and run.stderr.contains("punctuality")
+  })
+}
+
+test "a supplier that only a ranking with no weight lists can tie for the last place" {
+  file = file_with(quality: Part { total: 2, pages: ["acme 5, bolt 0"] }, punctuality: Part {
+    total: 1,
+    pages: ["cogs 99"],
+  })
+
+  // Other names in an answer make no difference.
+  noted = file
+    .replace(`"score"`, `"note": "ignored", "score"`)
+    .replace(`"total"`, `"note": "ignored", "total"`)
+  with_services(() => {
+    expected = """
+      Final: the best 2, with ties.
+
+      place  supplier  score
+          1  acme      5
+          2  bolt      0
+          2  cogs      0
+
+      Editions: quality 2027-01, punctuality week-1
+      Requests: 0 of 500 (0 pages, 0 lookups)
+      Reused: 2 pages, 0 lookups (editions not checked)
+
+      """
+    expect offline("--as-saved --top 2 --quality-weight 1 --punctuality-weight 0", noted)
+      == CommandResult { stdout: expected }
+  })
+}
+
+test "the largest and smallest scores are exact, and a long id sticks out of its column" {
+  file = file_with(
+    quality: Part { total: 2, pages: ["acme 1000000, {"x".repeat(51)} 0.000001"] },
+    punctuality: Part { total: 2, pages: ["acme 1000000, bolt 0.000001"] },
+  )
+
+  with_services(() => {
+    expected = """
+      Final: the best 10, with ties.
+
+      place  supplier  score
+          1  acme      1000001000
+          2  xxxxxxxxxxxxxxxxxxxxxxxxxxxxxxxxxxxxxxxxxxxxxxxxxxx  0.001
+          3  bolt      0.000000001
+
+      Editions: quality 2027-01, punctuality week-1
+      Requests: 0 of 500 (0 pages, 0 lookups)
+      Reused: 2 pages, 0 lookups (editions not checked)
+
+      """
+    expect offline("--as-saved --quality-weight 1000 --punctuality-weight 0.001", file)
+      == CommandResult { stdout: expected }
+  })
+}
+
 // ## Ids that could be misread
 
 test "a winner isn't shown under another supplier's id" with Peers = Rankings {} {
@@ -232,5 +323,31 @@ test "a service can't put control characters on the terminal" with Peers = Ranki
     set_peer_behavior("quality", Behavior { body: page })
     run = best("")
     expect run.exit_code == 0 and rows(run).size == 1 and not run.stdout.has(27)
+  })
+}
+
+test "odd ids and editions are quoted, and ties are listed by the bytes of their ids" {
+  file = file_with(
+    quality: Part { total: 4, pages: [`acme  90, acme\u200e 80, acme 80, Zeta 80`] },
+    punctuality: Part { total: 0, pages: [""] },
+  )
+
+  with_services(() => {
+    expected = """
+      Final: the best 2, with ties.
+
+      place  supplier      score
+          1  "acme "       45
+          2  Zeta          40
+          2  acme          40
+          2  "acme\\u200e"  40
+
+      Editions: quality "2027-01 ", punctuality week-1
+      Requests: 0 of 500 (0 pages, 0 lookups)
+      Reused: 2 pages, 0 lookups (editions not checked)
+
+      """
+    expect offline("--as-saved --top 2", file.replace("2027-01", "2027-01 "))
+      == CommandResult { stdout: expected }
   })
 }

@@ -46,6 +46,9 @@ test "a file that can't be used is refused, with its name and the reason" {
       "its punctuality ranking can't be right: its answers are from more than one edition"
     )
 
+    expect offline(options, `{"name": "shop"}`)
+      == refusal("it has a name other than quality and punctuality")
+
     write_file("read.json", half_read)
     main_host().edit_disk(disk => disk.denied = ["read.json"])
     expect run_command("{closed_ports} --saved read.json {options}") == refusal("access is denied")
