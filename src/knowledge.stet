@@ -9,10 +9,13 @@ pub type Thousandths = Decimal(3)
 pub type Weight = Thousandths where 0 <= it <= 1000, "must be from 0 to 1000"
 pub data Weights { quality: Weight, punctuality: Weight }
 
-pub data Knowledge { weights: Weights, quality: Reading, punctuality: Reading }
+// One value for each ranking.
+pub data Pair<T> { quality: T, punctuality: T }
 
-// What was saved of each ranking, which no weights go with.
-pub data Readings { quality: Reading, punctuality: Reading }
+// What has been read of each ranking. It holds under any weights, so this is what's saved.
+pub type Readings = Pair<Reading>
+
+pub data Knowledge { weights: Weights, readings: Readings }
 
 pub type Verdict = final(List<Winner>) | open(Standings)
 
@@ -32,36 +35,29 @@ pub fn Weights.combine(self, quality: Score, punctuality: Score) -> Total {
   Billionths.units(@quality.units * quality.units + @punctuality.units * punctuality.units)
 }
 
-pub fn Readings.new() -> Readings {
+pub fn Pair.of(self, side: Side) -> edit T {
+  match side {
+    :quality => @quality
+    :punctuality => @punctuality
+  }
+}
+
+pub fn nothing_read() -> Readings {
   Readings { quality: Reading.new(), punctuality: Reading.new() }
 }
 
-pub fn Readings.of(self, side: Side) -> edit Reading {
-  match side {
-    :quality => @quality
-    :punctuality => @punctuality
-  }
-}
-
 pub fn Knowledge.new(weights: Weights) -> Knowledge {
-  Knowledge { weights, quality: Reading.new(), punctuality: Reading.new() }
-}
-
-pub fn Knowledge.reading(self, side: Side) -> edit Reading {
-  match side {
-    :quality => @quality
-    :punctuality => @punctuality
-  }
+  Knowledge { weights, readings: nothing_read() }
 }
 
 // True if this ranking counts toward the scores, and none of it has been read.
 pub fn Knowledge.needs_first_page(self, side: Side) -> Bool {
-  @weights.of(side) > 0 and @reading(side).edition is none
+  @weights.of(side) > 0 and @readings.of(side).edition is none
 }
 
 // True if what's unread of this ranking could add to someone's combined score.
 pub fn Knowledge.can_narrow(self, side: Side) -> Bool {
-  @weights.of(side) > 0 and @reading(side).ceiling() > 0
+  @weights.of(side) > 0 and @readings.of(side).ceiling() > 0
 }
 
 fn Knowledge.candidate(self, id: Id) -> Candidate {
@@ -73,8 +69,8 @@ fn Knowledge.candidate(self, id: Id) -> Candidate {
     }
   }
 
-  quality = @quality.range(id)
-  punctuality = @punctuality.range(id)
+  quality = @readings.quality.range(id)
+  punctuality = @readings.punctuality.range(id)
   low = @weights.combine(quality.0, punctuality.0)
   high = @weights.combine(quality.1, punctuality.1)
   Candidate { id, low, high }
@@ -84,10 +80,11 @@ fn Knowledge.candidate(self, id: Id) -> Candidate {
 fn Knowledge.seen(self) -> List<Id> {
   claim result.all_distinct(id => id)
   claim every id: Id {
-    result.has(id) == (@quality.paged.has(id) or @punctuality.paged.has(id))
+    result.has(id) == (@readings.quality.paged.has(id) or @readings.punctuality.paged.has(id))
   }
 
-  @quality.paged.keys() + @punctuality.paged.keys().filter(id => not @quality.paged.has(id))
+  @readings.quality.paged.keys()
+    + @readings.punctuality.paged.keys().filter(id => not @readings.quality.paged.has(id))
 }
 
 fn Knowledge.field(self) -> Field {
@@ -99,11 +96,14 @@ fn Knowledge.field(self) -> Field {
   }
 
   candidates = @seen().map(id => @candidate(id))
-  if @quality.is_complete() and @punctuality.is_complete() {
+  if @readings.quality.is_complete() and @readings.punctuality.is_complete() {
     return Field { candidates, unseen_high: none }
   }
 
-  Field { candidates, unseen_high: @weights.combine(@quality.ceiling(), @punctuality.ceiling()) }
+  Field {
+    candidates,
+    unseen_high: @weights.combine(@readings.quality.ceiling(), @readings.punctuality.ceiling()),
+  }
 }
 
 pub fn Knowledge.verdict(self, places: Places) -> Verdict {
@@ -157,33 +157,35 @@ pub spec fn Editions.is_within(self, weights: Weights, bounds: Candidate) -> Boo
 }
 
 pub spec fn Knowledge.is_true_of(self, full: Editions) -> Bool {
-  @quality.is_true_of(full.quality) and @punctuality.is_true_of(full.punctuality)
+  @readings.quality.is_true_of(full.quality) and @readings.punctuality.is_true_of(full.punctuality)
 }
 
 // True if these are just the bounds that the readings give. A missing score is taken to be
 // anything from 0 to its ranking's ceiling.
 spec fn Knowledge.gives(self, bounds: Candidate) -> Bool {
-  (quality, punctuality) = (@quality.known_score(bounds.id), @punctuality.known_score(bounds.id))
+  (quality, punctuality) =
+    (@readings.quality.known_score(bounds.id), @readings.punctuality.known_score(bounds.id))
   bounds.low.units
       == @weights.quality.units * (quality else 0).units
         + @weights.punctuality.units * (punctuality else 0).units
     and bounds.high.units
-      == @weights.quality.units * (quality else @quality.ceiling()).units
-        + @weights.punctuality.units * (punctuality else @punctuality.ceiling()).units
+      == @weights.quality.units * (quality else @readings.quality.ceiling()).units
+        + @weights.punctuality.units * (punctuality else @readings.punctuality.ceiling()).units
 }
 
 pub spec fn Knowledge.gives_bounds(self, candidates: [Candidate]) -> Bool {
   every each in candidates {
-    @gives(each) and (@quality.paged.has(each.id) or @punctuality.paged.has(each.id))
+    @gives(each)
+      and (@readings.quality.paged.has(each.id) or @readings.punctuality.paged.has(each.id))
   }
 }
 
 spec fn Knowledge.gives_unseen(self, unseen_high: Total?) -> Bool {
   if unseen_high is some(high) {
-    not (@quality.is_complete() and @punctuality.is_complete())
+    not (@readings.quality.is_complete() and @readings.punctuality.is_complete())
       and high.units
-        == @weights.quality.units * @quality.ceiling().units
-          + @weights.punctuality.units * @punctuality.ceiling().units
+        == @weights.quality.units * @readings.quality.ceiling().units
+          + @weights.punctuality.units * @readings.punctuality.ceiling().units
   }
 }
 

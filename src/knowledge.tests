@@ -11,11 +11,11 @@ type FewPlaces = Int where 1 <= it <= 3
 fn Knowledge.take_step(edit self, full: Editions, step: Step) {
   match step {
     :page(side) => {
-      edit read = @reading(side)
+      edit read = @readings.of(side)
       read.add_page(model.page(full.of(side), "mon", read.depth(), 2))
     }
     :lookup(side, number) => {
-      @reading(side).add_lookup(model.lookup(full.of(side), "mon", "s{number}"))
+      @readings.of(side).add_lookup(model.lookup(full.of(side), "mon", "s{number}"))
     }
   }
 }
@@ -28,12 +28,13 @@ fn Editions.of(self, side: Side) -> [Entry] {
 // highest scores that they can, and the rest have the lowest. "unseen" only exists if it's lucky.
 fn Knowledge.extreme(self, is_lucky: fn(Str) -> Bool) -> List<Supplier> {
   var ids = @seen()
-  if is_lucky("unseen") and not (@quality.is_complete() and @punctuality.is_complete()) {
+  if is_lucky("unseen")
+      and not (@readings.quality.is_complete() and @readings.punctuality.is_complete()) {
     ids.push("unseen")
   }
 
   ids.map(id => {
-    (quality, punctuality) = (@quality.range(id), @punctuality.range(id))
+    (quality, punctuality) = (@readings.quality.range(id), @readings.punctuality.range(id))
     scores = if is_lucky(id) { (quality.1, punctuality.1) } else { (quality.0, punctuality.0) }
     Supplier { id, quality: scores.0.to_int(:down), punctuality: scores.1.to_int(:down) }
   })

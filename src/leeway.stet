@@ -16,8 +16,11 @@ const spare_pages = 18
 // contenders whose scores are ranges.
 pub fn remains(known: Knowledge, now: Standings) -> Bool {
   // No page is read twice, which leaves a second full read to spend on lookups.
-  lookups = known.quality.looked_up.size + known.punctuality.looked_up.size
-  if lookups >= known.quality.page_count() + known.punctuality.page_count() { return false }
+  lookups = known.readings.quality.looked_up.size + known.readings.punctuality.looked_up.size
+  if lookups >= known.readings.quality.page_count() + known.readings.punctuality.page_count() {
+    return false
+  }
+
   if now.unseen_high is not none { return true }
 
   // Each range is worth two requests: one to close it, and one to waste. No lookup is wasted.
@@ -32,8 +35,8 @@ pub fn remains(known: Knowledge, now: Standings) -> Bool {
 // The order of the answers isn't kept, so earlier points are judged by the present cutoff and the
 // other ranking's present ceiling. That can only add pages, and leave out ranges.
 fn wasted_pages(known: Knowledge, side: Side, cutoff: Total) -> Size {
-  read = known.reading(side)
-  other = known.reading(side.other())
+  read = known.readings.of(side)
+  other = known.readings.of(side.other())
   ceilings = read.page_ends
     .map(end => read.ceiling_at(end))
     .filter(ceiling => combined(known, side, ceiling, other.ceiling()) < cutoff)

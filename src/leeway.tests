@@ -12,14 +12,16 @@ fn wasted_after(pages: Size, cutoff: Total, is_s4_looked_up: Bool) -> Size {
   })
 
   var known = Knowledge.new(Weights { quality: 1, punctuality: 1 })
-  known.quality.add_page(model.page(model.ranking(suppliers, each => each.quality), "mon", 0, 3))
+  known.readings.quality.add_page(
+    model.page(model.ranking(suppliers, each => each.quality), "mon", 0, 3)
+  )
   entries = model.ranking(suppliers, each => each.punctuality)
   for page in 0..pages {
-    known.punctuality.add_page(model.page(entries, "mon", 2 * page, 2))
+    known.readings.punctuality.add_page(model.page(entries, "mon", 2 * page, 2))
   }
 
   if is_s4_looked_up {
-    known.punctuality.add_lookup(Lookup { edition: "mon", id: "s4", score: 16 })
+    known.readings.punctuality.add_lookup(Lookup { edition: "mon", id: "s4", score: 16 })
   }
 
   wasted_pages(known, :punctuality, cutoff)

@@ -28,10 +28,10 @@ pub fn next_question(known: Knowledge, now: Standings, places: Places) -> Questi
     or not (known.can_narrow(:quality) or known.can_narrow(:punctuality))
 
   // It never asks for what has been read, or looks up a score before it has an edition to name.
-  claim not known.reading(result.side).is_complete()
+  claim not known.readings.of(result.side).is_complete()
   claim if result.lookup is some(id) {
-    known.reading(result.side).known_score(id) is none
-      and known.reading(result.side).edition is not none
+    known.readings.of(result.side).known_score(id) is none
+      and known.readings.of(result.side).edition is not none
   }
 
   if Side.all.first_where(side => known.needs_first_page(side)) is some(side) {
@@ -58,7 +58,7 @@ pub fn next_question(known: Knowledge, now: Standings, places: Places) -> Questi
     is_paging_cheaper(margins, trend_of(known, leader.side))
   } else {
     // The rest of the pages and a lookup for each are both sure to end this ranking's doubts.
-    known.reading(leader.side).pages_left() <= doubts.count(doubt => doubt.side == leader.side)
+    known.readings.of(leader.side).pages_left() <= doubts.count(doubt => doubt.side == leader.side)
   }
 
   if should_page { return Question { side: leader.side } }
@@ -66,11 +66,11 @@ pub fn next_question(known: Knowledge, now: Standings, places: Places) -> Questi
 }
 
 fn trend_of(known: Knowledge, side: Side) -> Trend {
-  trend.of(known.reading(side), known.weights.of(side))
+  trend.of(known.readings.of(side), known.weights.of(side))
 }
 
 fn steepest_page(known: Knowledge) -> Question {
-  unfinished = Side.all.filter(side => not known.reading(side).is_complete())
+  unfinished = Side.all.filter(side => not known.readings.of(side).is_complete())
   narrowing = unfinished.filter(side => known.can_narrow(side))
 
   // If no bound can be narrowed, all that's left to find is who else scores 0.
@@ -83,14 +83,19 @@ fn steepest_page(known: Knowledge) -> Question {
 fn doubts_among(contenders: [Candidate], known: Knowledge) -> List<Doubt> {
   proved require known.gives_bounds(contenders)
   claim every doubt in result {
-    known.can_narrow(doubt.side) and known.reading(doubt.side).known_score(doubt.id) is none
+    known.can_narrow(doubt.side) and known.readings.of(doubt.side).known_score(doubt.id) is none
   }
 
   spreads = Side.all.map(side => trend_of(known, side).fall_to_end())
   var doubts = List<Doubt>(), highest_below: standings.Total? = none
   for at, each in reverse contenders {
     if not each.is_exact() {
-      side: Side = if known.quality.known_score(each.id) is none { :quality } else { :punctuality }
+      side: Side = if known.readings.quality.known_score(each.id) is none {
+        :quality
+      } else {
+        :punctuality
+      }
+
       is_blocking = (at > 0 and contenders[at - 1].low <= each.high)
         or (highest_below is some(high) and high >= each.low)
       doubts.push(Doubt {

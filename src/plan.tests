@@ -46,17 +46,17 @@ type Strategy = planned | only_pages | eager_lookups
 // The two plain ways to do the job: page both rankings evenly, or also look up at once each
 // contender that has a score missing.
 fn plain_question(known: Knowledge, now: Standings, looks_up: Bool) -> Question {
-  if looks_up and Side.all.all(side => known.reading(side).depth() > 0) {
+  if looks_up and Side.all.all(side => known.readings.of(side).depth() > 0) {
     if now.contenders.filter(each => not each.is_exact()).max_by(each => each.high) is some(best) {
-      side = Side.all.first_where(each => known.reading(each).known_score(best.id) is none)
+      side = Side.all.first_where(each => known.readings.of(each).known_score(best.id) is none)
         else panic("a score is missing")
       return Question { side, lookup: best.id }
     }
   }
 
-  unfinished = Side.all.filter(side => not known.reading(side).is_complete())
+  unfinished = Side.all.filter(side => not known.readings.of(side).is_complete())
   Question {
-    side: unfinished.min_by(side => known.reading(side).depth()) else panic("the list is open"),
+    side: unfinished.min_by(side => known.readings.of(side).depth()) else panic("the list is open"),
   }
 }
 
@@ -70,7 +70,7 @@ fn Steady.of(suppliers: [Supplier], page_sizes: [Size; 2]) -> Steady {
 
 fn Steady.answer(self, question: Question, edit known: Knowledge) {
   entries = @rankings[Int(question.side)][..]
-  edit read = known.reading(question.side)
+  edit read = known.readings.of(question.side)
   if question.lookup is some(id) {
     read.add_lookup(model.lookup(entries, "mon", id))
   } else {
@@ -216,7 +216,7 @@ fn expect_the_limit(
       // is a tighter limit than that of the run so far.
       if now.unseen_high is none {
         ranges = now.contenders.count(each => each.low < each.high)
-        checks = Side.all.count(side => known.reading(side).edition is not none)
+        checks = Side.all.count(side => known.readings.of(side).edition is not none)
         limit = min(limit, requests + 2 * ranges + 20 - checks)
       }
 
@@ -244,7 +244,7 @@ fn Habit.question(self, known: Knowledge, now: Standings) -> Question? {
   }
 
   if self is :page(side) {
-    return if known.reading(side).is_complete() { none } else { Question { side } }
+    return if known.readings.of(side).is_complete() { none } else { Question { side } }
   }
 
   doubts = doubts_among(now.contenders, known)

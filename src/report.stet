@@ -51,8 +51,8 @@ fn footer_of(outcome: Outcome, goal: Goal) -> Text {
 
 fn reuse_line(known: Knowledge, reuse: Reuse) -> Text {
   reused = counts(
-    known.quality.reused_pages + known.punctuality.reused_pages,
-    known.quality.reused_lookups + known.punctuality.reused_lookups,
+    known.readings.quality.reused_pages + known.readings.punctuality.reused_pages,
+    known.readings.quality.reused_lookups + known.readings.punctuality.reused_lookups,
   )
 
   match reuse {
@@ -86,7 +86,13 @@ fn winner_row(winner: Winner, known: Knowledge, both_scores: Bool) -> List<Text>
   (place, id) = ("{winner.place}", winner.candidate.id)
   score = bounds(winner.candidate.low, winner.candidate.high)
   if not both_scores { return [place, id, score] }
-  [place, id, score_cell(known.quality, id), score_cell(known.punctuality, id), score]
+  [
+    place,
+    id,
+    score_cell(known.readings.quality, id),
+    score_cell(known.readings.punctuality, id),
+    score,
+  ]
 }
 
 // The list may have been settled without this score, and then only its bounds are known.
@@ -135,7 +141,7 @@ fn number(total: Total) -> Text {
 }
 
 fn edition_of(known: Knowledge, side: Side) -> Text {
-  layout.legible(known.reading(side).edition else return "(unread)")
+  layout.legible(known.readings.of(side).edition else return "(unread)")
 }
 
 // ## Terms for claims
@@ -165,8 +171,8 @@ spec fn shows_winner(row: [Text], winner: Winner, known: Knowledge, both_scores:
     and id == winner.candidate.id
     and spells_bounds(score.bytes, winner.candidate.low, winner.candidate.high)
     and if both_scores {
-      shows_score(row[2], known.quality, winner.candidate.id)
-        and shows_score(row[3], known.punctuality, winner.candidate.id)
+      shows_score(row[2], known.readings.quality, winner.candidate.id)
+        and shows_score(row[3], known.readings.punctuality, winner.candidate.id)
     }
 }
 

@@ -75,7 +75,7 @@ test "any id or edition can be read back exactly from what's visible in the repo
   id: Id = spelled
   goal = Goal { weights: Weights { quality: 1, punctuality: 0 }, places: 1, allowance: 0 }
   var known = Knowledge.new(goal.weights)
-  known.quality.add_page(Page { edition: id, total: 0, offset: 0, entries: [] })
+  known.readings.quality.add_page(Page { edition: id, total: 0, offset: 0, entries: [] })
   candidate = Candidate { id, low: 7, high: 7 }
   (verdict, place): (knowledge.Verdict, Str) = each(
     (:final([Winner { place: 1, candidate }]), "    1"),

@@ -16,7 +16,10 @@ pub type SavedFile { path: Path, hashes: Hashes, pub readonly readings: Readings
 
 pub fn open(path: Path, hashes: Hashes) -> SavedFile {
   contents = io.read(path) catch e {
-    if e.reason is :missing { return SavedFile { path, hashes, readings: Readings.new() } }
+    if e.reason is :missing {
+      return SavedFile { path, hashes, readings: knowledge.nothing_read() }
+    }
+
     fail Flaw { message: "{e.reason}" }
   }
 
@@ -47,7 +50,7 @@ fn SavedFile.try_to_write(self, now: Readings, wait: Duration) -> Flaw? {
     var held = if contents is some(bytes) {
       saved_form.decode(bytes, @hashes)
     } else {
-      Readings.new()
+      knowledge.nothing_read()
     }
 
     held.quality = merged(held.quality, @readings.quality, now.quality)

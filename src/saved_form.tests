@@ -30,7 +30,8 @@ test "what's written is what was read, less an answer's other names" {
     .replace(`"id":"cogs","edition":"mon"`, `"edition":"mon","id":"cogs"`)
   written = encode(decode(noted, hashes()), hashes())
   expect written.replace(".000000", "").replace("500000", "5") == expected + "\n"
-  expect encode(Readings.new(), hashes()) == "\{}\n" and decode("\{}", hashes()) == Readings.new()
+  expect encode(knowledge.nothing_read(), hashes()) == "\{}\n"
+    and decode("\{}", hashes()) == knowledge.nothing_read()
 }
 
 test "any id, edition and score reads back exactly" (edition: Id, id: Id, other: Id, score: Score) {

@@ -1,7 +1,7 @@
 // Asks the services until the list is settled, the allowance is spent or something fails.
 import tasks
 import web
-import ./knowledge { Editions, Knowledge, Readings, Side, Verdict, Weights }
+import ./knowledge { Editions, Knowledge, Pair, Readings, Side, Verdict, Weights }
 import ./plan { Question }
 import ./reading { Entry, Id, Reading }
 import ./saved_file { SavedFile }
@@ -40,24 +40,30 @@ pub fn run(services: Services, goal: Goal, take file: SavedFile?) -> Outcome {
   // two editions that it names, and so is each score that it knows. Nothing is supposed of what was
   // saved from any other edition.
   claim every full: Editions {
-    if services.quality.has_served(result.known.quality.edition, full.quality)
-        and services.punctuality.has_served(result.known.punctuality.edition, full.punctuality)
-        and has_saved(old file, :quality, result.known.quality.edition, full.quality)
-        and has_saved(old file, :punctuality, result.known.punctuality.edition, full.punctuality) {
+    if services.quality.has_served(result.known.readings.quality.edition, full.quality)
+        and services.punctuality.has_served(
+          result.known.readings.punctuality.edition, full.punctuality,
+        )
+        and has_saved(old file, :quality, result.known.readings.quality.edition, full.quality)
+        and has_saved(
+          old file,
+          :punctuality,
+          result.known.readings.punctuality.edition,
+          full.punctuality,
+        ) {
       result.verdict.is_right_for(full, goal.weights, goal.places) and result.known.is_true_of(full)
     }
   }
 
   // Unless the buyer said so, no edition counts until its service has named it in this run.
   claim goal.reuse is :as_saved
-    or (services.quality.has_confirmed(result.known.quality.edition)
-      and services.punctuality.has_confirmed(result.known.punctuality.edition))
+    or (services.quality.has_confirmed(result.known.readings.quality.edition)
+      and services.punctuality.has_confirmed(result.known.readings.punctuality.edition))
 
   // If the buyer did, all that was saved counts from the start.
   claim before Services.ask(_, _, known, _) {
     if goal.reuse is :as_saved and Services.ask never called and old file is some(found) {
-      identical(known.quality, found.readings.quality)
-        and identical(known.punctuality, found.readings.punctuality)
+      identical(known.readings, found.readings)
     }
   }
 
@@ -99,7 +105,7 @@ pub fn run(services: Services, goal: Goal, take file: SavedFile?) -> Outcome {
 
   claim every side: Side {
     if changes_of(side) >= 5 {
-      result.failure?.side == side and result.known.reading(side).edition is none
+      result.failure?.side == side and result.known.readings.of(side).edition is none
     }
   }
 
@@ -111,41 +117,38 @@ pub fn run(services: Services, goal: Goal, take file: SavedFile?) -> Outcome {
     or result.unsaved is not none
 
   var known = Knowledge.new(goal.weights), spent = Spent {}, failure: Failure? = none
-  var unchecked = file?.readings else Readings.new()
-  if goal.reuse is :as_saved {
-    swap(edit known.quality, edit unchecked.quality)
-    swap(edit known.punctuality, edit unchecked.punctuality)
-  }
+  var unchecked = file?.readings else knowledge.nothing_read()
+  if goal.reuse is :as_saved { swap(edit known.readings, edit unchecked) }
 
-  var failed_tries = 0, changes = [0, 0]
+  var failed_tries = 0, changes = Pair<Int> { quality: 0, punctuality: 0 }
   loop {
     invariant web.Http.send.calls.size <= spent.total() <= goal.allowance
     invariant every ranking: List<Entry> {
-      if services.quality.has_served(known.quality.edition, ranking)
-          and has_saved(old file, :quality, known.quality.edition, ranking) {
-        known.quality.is_true_of(ranking)
+      if services.quality.has_served(known.readings.quality.edition, ranking)
+          and has_saved(old file, :quality, known.readings.quality.edition, ranking) {
+        known.readings.quality.is_true_of(ranking)
       }
     }
 
     invariant every ranking: List<Entry> {
-      if services.punctuality.has_served(known.punctuality.edition, ranking)
-          and has_saved(old file, :punctuality, known.punctuality.edition, ranking) {
-        known.punctuality.is_true_of(ranking)
+      if services.punctuality.has_served(known.readings.punctuality.edition, ranking)
+          and has_saved(old file, :punctuality, known.readings.punctuality.edition, ranking) {
+        known.readings.punctuality.is_true_of(ranking)
       }
     }
 
     invariant (file is none) == (old file is none) and SavedFile.save never failed
     invariant unchecked.quality.edition is none
-      or (known.quality.edition is none
+      or (known.readings.quality.edition is none
         and old file is some(found)
         and identical(unchecked.quality, found.readings.quality))
     invariant unchecked.punctuality.edition is none
-      or (known.punctuality.edition is none
+      or (known.readings.punctuality.edition is none
         and old file is some(found)
         and identical(unchecked.punctuality, found.readings.punctuality))
     invariant goal.reuse is :as_saved
-      or (services.quality.has_confirmed(known.quality.edition)
-        and services.punctuality.has_confirmed(known.punctuality.edition))
+      or (services.quality.has_confirmed(known.readings.quality.edition)
+        and services.punctuality.has_confirmed(known.readings.punctuality.edition))
 
     // A failure that isn't worth another try is noted, and then ends the search.
     invariant failure is not none
@@ -153,14 +156,15 @@ pub fn run(services: Services, goal: Goal, take file: SavedFile?) -> Outcome {
         trouble.retry_after is some(least) and least <= 60s
       }
 
-    invariant changes[0] == changes_of(:quality) and changes[1] == changes_of(:punctuality)
+    invariant changes.quality == changes_of(:quality)
+      and changes.punctuality == changes_of(:punctuality)
     invariant every side: Side {
-      changes[Int(side)] < 5 or (failure?.side == side and known.reading(side).edition is none)
+      changes.of(side) < 5 or (failure?.side == side and known.readings.of(side).edition is none)
     }
 
     var unsaved: Flaw? = none
     if edit file is some(kept) {
-      kept.save(all_held(known, unchecked)) catch flaw { unsaved = flaw }
+      kept.save(answers_to_keep(known.readings, unchecked)) catch flaw { unsaved = flaw }
     }
 
     verdict = known.verdict(goal.places)
@@ -173,8 +177,8 @@ pub fn run(services: Services, goal: Goal, take file: SavedFile?) -> Outcome {
     if question.lookup is none { spent.pages += 1 } else { spent.lookups += 1 }
     {
       if services.ask(question, edit known, edit unchecked) is :dropped(side) {
-        changes[Int(side)] += 1
-        if changes[Int(side)] == max_changes {
+        changes.of(side) += 1
+        if changes.of(side) == max_changes {
           fail Trouble { message: "its edition keeps changing" }
         }
       }
@@ -193,9 +197,9 @@ pub fn run(services: Services, goal: Goal, take file: SavedFile?) -> Outcome {
 }
 
 // Returns what belongs in the file. A ranking that's still unchecked stays there.
-fn all_held(known: Knowledge, take unchecked: Readings) -> Readings {
-  if unchecked.quality.edition is none { unchecked.quality = known.quality }
-  if unchecked.punctuality.edition is none { unchecked.punctuality = known.punctuality }
+fn answers_to_keep(in_use: Readings, take unchecked: Readings) -> Readings {
+  if unchecked.quality.edition is none { unchecked.quality = in_use.quality }
+  if unchecked.punctuality.edition is none { unchecked.punctuality = in_use.punctuality }
   unchecked
 }
 
@@ -224,9 +228,9 @@ fn Services.ask(
   edit known: Knowledge,
   edit unchecked: Readings,
 ) -> Effect {
-  proved require question.lookup is none or known.reading(question.side).edition is not none
+  proved require question.lookup is none or known.readings.of(question.side).edition is not none
   proved require unchecked.of(question.side).edition is none
-    or known.reading(question.side).edition is none
+    or known.readings.of(question.side).edition is none
   claim web.Client.send.calls.size == 1 and web.Http.send.calls.size <= 1
 
   // It reports a drop just when the answer isn't from the edition that it asked for. A check asks
@@ -240,7 +244,7 @@ fn Services.ask(
     :punctuality => @punctuality
   }
 
-  edit read = known.reading(question.side)
+  edit read = known.readings.of(question.side)
   {
     if question.lookup is some(id) {
       edition = read.edition else panic("a ranking's first page comes before its lookups")
@@ -271,14 +275,16 @@ spec fn has_saved(file: SavedFile?, side: Side, edition: Id?, ranking: [Entry]) 
 }
 
 spec fn holds_known(saved: Readings, known: Knowledge) -> Bool {
-  (known.quality.edition is none or identical(saved.quality, known.quality))
-    and (known.punctuality.edition is none or identical(saved.punctuality, known.punctuality))
+  (known.readings.quality.edition is none or identical(saved.quality, known.readings.quality))
+    and (known.readings.punctuality.edition is none
+      or identical(saved.punctuality, known.readings.punctuality))
 }
 
 // True if `saved` has each ranking that's known or is waiting for its check, and no other.
 spec fn holds_all(saved: Readings, known: Knowledge, unchecked: Readings) -> Bool {
   holds_known(saved, known)
-    and (known.quality.edition is not none or saved.quality.edition == unchecked.quality.edition)
-    and (known.punctuality.edition is not none
+    and (known.readings.quality.edition is not none
+      or saved.quality.edition == unchecked.quality.edition)
+    and (known.readings.punctuality.edition is not none
       or saved.punctuality.edition == unchecked.punctuality.edition)
 }
