@@ -40,25 +40,20 @@ pub fn run(services: Services, goal: Goal, take file: SavedFile?) -> Outcome {
   // two editions that it names, and so is each score that it knows. Nothing is supposed of what was
   // saved from any other edition.
   claim every full: Editions {
-    if services.quality.has_served(result.known.readings.quality.edition, full.quality)
-        and services.punctuality.has_served(
-          result.known.readings.punctuality.edition, full.punctuality,
-        )
-        and has_saved(old file, :quality, result.known.readings.quality.edition, full.quality)
-        and has_saved(
-          old file,
-          :punctuality,
-          result.known.readings.punctuality.edition,
+    if came_from(full.quality, result.known, :quality, services.quality, old file)
+        and came_from(
           full.punctuality,
+          result.known,
+          :punctuality,
+          services.punctuality,
+          old file,
         ) {
       result.verdict.is_right_for(full, goal.weights, goal.places) and result.known.is_true_of(full)
     }
   }
 
   // Unless the buyer said so, no edition counts until its service has named it in this run.
-  claim goal.reuse is :as_saved
-    or (services.quality.has_confirmed(result.known.readings.quality.edition)
-      and services.punctuality.has_confirmed(result.known.readings.punctuality.edition))
+  claim goal.reuse is :as_saved or services.have_confirmed(result.known.readings)
 
   // If the buyer did, all that was saved counts from the start.
   claim before Services.ask(_, _, known, _) {
@@ -84,19 +79,15 @@ pub fn run(services: Services, goal: Goal, take file: SavedFile?) -> Outcome {
   claim web.Http.send.calls.size <= goal.allowance
   claim web.Client.send.calls.size == result.spent.total()
 
-  // A request is only made while the list is open.
+  // A request is only made while the list is open. Neither of the first two claims covers the
+  // other. The first would allow a verdict that's out of date, and the second would allow a request
+  // after a final verdict, if it were made with some other Knowledge than the search's own.
   claim before web.Client.send(_, _, _) { last Knowledge.verdict returned :open(_) }
-
-  // That's judged on all that has been read by then, and not on an earlier verdict.
   claim before Services.ask(_, _, known, _) { known.verdict(goal.places) is :open(_) }
   claim never uses network except [Services.ask]
 
   // No request follows a failure that won't pass, or one that asks for a wait of over a minute.
-  claim before Services.ask(_, _, _, _) {
-    every Services.ask(_, _, _, _) failed trouble {
-      trouble.retry_after is some(least) and least <= 60s
-    }
-  }
+  claim before Services.ask(_, _, _, _) { failures_may_pass() }
 
   // No request follows a ranking's fifth change of edition, and its service has then failed.
   claim before Services.ask(_, _, _, _) {
@@ -120,47 +111,17 @@ pub fn run(services: Services, goal: Goal, take file: SavedFile?) -> Outcome {
   var unchecked = file?.readings else knowledge.nothing_read()
   if goal.reuse is :as_saved { swap(edit known.readings, edit unchecked) }
 
-  var failed_tries = 0, changes = Pair<Int> { quality: 0, punctuality: 0 }
+  var changes = Pair<Int> { quality: 0, punctuality: 0 }
   loop {
     invariant web.Http.send.calls.size <= spent.total() <= goal.allowance
-    invariant every ranking: List<Entry> {
-      if services.quality.has_served(known.readings.quality.edition, ranking)
-          and has_saved(old file, :quality, known.readings.quality.edition, ranking) {
-        known.readings.quality.is_true_of(ranking)
-      }
-    }
-
-    invariant every ranking: List<Entry> {
-      if services.punctuality.has_served(known.readings.punctuality.edition, ranking)
-          and has_saved(old file, :punctuality, known.readings.punctuality.edition, ranking) {
-        known.readings.punctuality.is_true_of(ranking)
-      }
-    }
-
     invariant (file is none) == (old file is none) and SavedFile.save never failed
-    invariant unchecked.quality.edition is none
-      or (known.readings.quality.edition is none
-        and old file is some(found)
-        and identical(unchecked.quality, found.readings.quality))
-    invariant unchecked.punctuality.edition is none
-      or (known.readings.punctuality.edition is none
-        and old file is some(found)
-        and identical(unchecked.punctuality, found.readings.punctuality))
-    invariant goal.reuse is :as_saved
-      or (services.quality.has_confirmed(known.readings.quality.edition)
-        and services.punctuality.has_confirmed(known.readings.punctuality.edition))
-
-    // A failure that isn't worth another try is noted, and then ends the search.
-    invariant failure is not none
-      or every Services.ask(_, _, _, _) failed trouble {
-        trouble.retry_after is some(least) and least <= 60s
-      }
-
-    invariant changes.quality == changes_of(:quality)
-      and changes.punctuality == changes_of(:punctuality)
-    invariant every side: Side {
-      changes.of(side) < 5 or (failure?.side == side and known.readings.of(side).edition is none)
-    }
+    invariant is_sound(known, :quality, services.quality, old file)
+    invariant is_sound(known, :punctuality, services.punctuality, old file)
+    invariant awaits_check(unchecked, :quality, known, old file)
+    invariant awaits_check(unchecked, :punctuality, known, old file)
+    invariant goal.reuse is :as_saved or services.have_confirmed(known.readings)
+    invariant failure is not none or failures_may_pass()
+    invariant are_counted(changes, known, failure)
 
     var unsaved: Flaw? = none
     if edit file is some(kept) {
@@ -173,27 +134,31 @@ pub fn run(services: Services, goal: Goal, take file: SavedFile?) -> Outcome {
       return Outcome { verdict, known, spent, failure, unsaved }
     }
 
+    // A service that fails here ends the search next time round, once what's left has been saved.
     question = plan.next_question(known, now, goal.places)
-    if question.lookup is none { spent.pages += 1 } else { spent.lookups += 1 }
-    {
-      if services.ask(question, edit known, edit unchecked) is :dropped(side) {
-        changes.of(side) += 1
-        if changes.of(side) == max_changes {
-          fail Trouble { message: "its edition keeps changing" }
-        }
-      }
-    } catch trouble {
-      // Nothing was learned, so the plan will choose the same question again.
-      failed_tries += 1
-      if spent.total() < goal.allowance and retry_delay(trouble, failed_tries) is some(delay) {
-        if tasks.sleep(delay) is :woke { continue }
-      }
-
+    effect = services.ask_with_retries(
+      question,
+      edit known,
+      edit unchecked,
+      edit spent,
+      goal.allowance,
+    ) catch trouble {
       failure = Failure { side: question.side, trouble }
+      continue
     }
 
-    failed_tries = 0
+    if effect is :dropped(side) { failure = count_change(edit changes, side) }
   }
+}
+
+// Counts a change of this ranking's edition, and returns its service's failure if that's too many.
+fn count_change(edit changes: Pair<Int>, side: Side) -> Failure? {
+  claim changes.quality == old changes.quality + if side is :quality { 1 } else { 0 }
+  claim changes.punctuality == old changes.punctuality + if side is :punctuality { 1 } else { 0 }
+
+  changes.of(side) += 1
+  if changes.of(side) < max_changes { return none }
+  Failure { side, trouble: Trouble { message: "its edition keeps changing" } }
 }
 
 // Returns what belongs in the file. A ranking that's still unchecked stays there.
@@ -201,6 +166,45 @@ fn answers_to_keep(in_use: Readings, take unchecked: Readings) -> Readings {
   if unchecked.quality.edition is none { unchecked.quality = in_use.quality }
   if unchecked.punctuality.edition is none { unchecked.punctuality = in_use.punctuality }
   unchecked
+}
+
+// Asks until the question is answered, and adds each try to `spent`. It fails with the last try's
+// trouble once another isn't allowed, or isn't worth making.
+fn Services.ask_with_retries(
+  self,
+  question: Question,
+  edit known: Knowledge,
+  edit unchecked: Readings,
+  edit spent: Spent,
+  allowance: Size,
+) -> Effect {
+  proved require can_ask(question, known, unchecked) and spent.total() < allowance
+
+  // Only the last try can find a change of edition, so the caller hears of each one.
+  claim changes_of(:quality) == if succeeds and result is :dropped(:quality) { 1 } else { 0 }
+  claim changes_of(:punctuality)
+    == if succeeds and result is :dropped(:punctuality) { 1 } else { 0 }
+  claim if succeeds and result is :dropped(side) { known.readings.of(side).edition is none }
+
+  var failed_tries = 0
+  loop {
+    // A failure that's worth another try brought no answer, so the question still stands.
+    invariant identical(known, old known) and identical(unchecked, old unchecked)
+    invariant failures_may_pass() and changes_of(:quality) == 0 and changes_of(:punctuality) == 0
+    invariant Service.page never returned _ and Service.lookup never returned _
+    invariant web.Http.send.calls.size <= failed_tries
+      and web.Client.send.calls.size == failed_tries
+    invariant spent.total() == (old spent).total() + failed_tries and spent.total() < allowance
+
+    if question.lookup is none { spent.pages += 1 } else { spent.lookups += 1 }
+    return @ask(question, edit known, edit unchecked) catch trouble {
+      failed_tries += 1
+      if spent.total() == allowance { fail trouble }
+      delay = retry_delay(trouble, failed_tries) else fail trouble
+      :woke = tasks.sleep(delay) else fail trouble
+      continue
+    }
+  }
 }
 
 // Returns how long to wait before trying again, or none to give up.
@@ -228,9 +232,7 @@ fn Services.ask(
   edit known: Knowledge,
   edit unchecked: Readings,
 ) -> Effect {
-  proved require question.lookup is none or known.readings.of(question.side).edition is not none
-  proved require unchecked.of(question.side).edition is none
-    or known.readings.of(question.side).edition is none
+  proved require can_ask(question, known, unchecked)
   claim web.Client.send.calls.size == 1 and web.Http.send.calls.size <= 1
 
   // It reports a drop just when the answer isn't from the edition that it asked for. A check asks
@@ -265,6 +267,65 @@ fn Services.ask(
 
 spec fn changes_of(side: Side) -> Int {
   Services.ask.calls.count(call => call.result == Effect.dropped(side))
+}
+
+// True if these are the counts so far, and a ranking that has had five has failed and is unread.
+spec fn are_counted(changes: Pair<Int>, known: Knowledge, failure: Failure?) -> Bool {
+  changes.quality == changes_of(:quality)
+    and changes.punctuality == changes_of(:punctuality)
+    and every side: Side {
+      changes.of(side) < 5 or (failure?.side == side and known.readings.of(side).edition is none)
+    }
+}
+
+// True if each request that has failed was worth another try, within a minute.
+spec fn failures_may_pass() -> Bool {
+  every Services.ask(_, _, _, _) failed trouble {
+    trouble.retry_after is some(least) and least <= 60s
+  }
+}
+
+// A lookup has to name an edition, and a ranking that's waiting for its check has to be unread.
+spec fn can_ask(question: Question, known: Knowledge, unchecked: Readings) -> Bool {
+  if known.readings.of(question.side).edition is none {
+    question.lookup is none
+  } else {
+    unchecked.of(question.side).edition is none
+  }
+}
+
+spec fn Services.have_confirmed(self, readings: Readings) -> Bool {
+  @quality.has_confirmed(readings.quality.edition)
+    and @punctuality.has_confirmed(readings.punctuality.edition)
+}
+
+// True if whatever is unchecked of this ranking is just as it was in the file, and doesn't count
+// yet.
+spec fn awaits_check(unchecked: Readings, side: Side, known: Knowledge, file: SavedFile?) -> Bool {
+  unchecked.of(side).edition is none
+    or (known.readings.of(side).edition is none
+      and file is some(found)
+      and identical(unchecked.of(side), found.readings.of(side)))
+}
+
+// True if what's known of this side is true of any ranking that its answers could have come from.
+spec fn is_sound(known: Knowledge, side: Side, source: Service, file: SavedFile?) -> Bool {
+  every ranking: List<Entry> {
+    if came_from(ranking, known, side, source, file) { known.readings.of(side).is_true_of(ranking) }
+  }
+}
+
+// True if every answer from the edition that's known of this side, whether fresh or saved, is an
+// honest one about `ranking`.
+spec fn came_from(
+  ranking: [Entry],
+  known: Knowledge,
+  side: Side,
+  source: Service,
+  file: SavedFile?,
+) -> Bool {
+  edition = known.readings.of(side).edition
+  source.has_served(edition, ranking) and has_saved(file, side, edition, ranking)
 }
 
 // True if whatever the file has of this edition was read from `ranking`.
