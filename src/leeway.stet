@@ -17,7 +17,9 @@ const spare_pages = 18
 pub fn remains(known: Knowledge, now: Standings) -> Bool {
   // No page is read twice, which leaves a second full read to spend on lookups.
   lookups = known.readings.quality.looked_up.size + known.readings.punctuality.looked_up.size
-  if lookups >= known.readings.quality.page_count() + known.readings.punctuality.page_count() {
+  if lookups
+      >= known.readings.quality.estimated_total_pages()
+        + known.readings.punctuality.estimated_total_pages() {
     return false
   }
 

@@ -1,9 +1,16 @@
-// Chooses the next request. A poor guess can't change the list, and leeway.stet limits its cost.
+// Chooses the next request, by one of two plans. `best_guess` is usually far cheaper, but can be
+// misled, and `sure_finish` has a cost that's known. Neither can change the list. leeway.stet says
+// which one to follow, and why that keeps a run within its limit.
 import ./knowledge { Knowledge, Side }
 import ./leeway
 import ./reading { Id }
 import ./standings { Candidate, Places, Standings }
 import ./trend { Trend }
+
+// This finds the likely cutoff to one part in 16 million of the span that it could be in. That's
+// far finer than the guesses behind it, and each further halving is another pass over the
+// contenders.
+const cutoff_halvings = 24
 
 // `lookup` names the supplier to look up, or is none to ask for the next page.
 pub data Question { side: Side, lookup: Id? = none }
@@ -38,30 +45,47 @@ pub fn next_question(known: Knowledge, now: Standings, places: Places) -> Questi
     return Question { side }
   }
 
+  if leeway.remains(known, now) { best_guess(known, now, places) } else { sure_finish(known, now) }
+}
+
+// Takes the way that would be cheapest if the rankings went on as they've begun.
+fn best_guess(known: Knowledge, now: Standings, places: Places) -> Question {
+  proved require known.gives_bounds(now.contenders)
+
   doubts = doubts_among(now.contenders, known)
   cutoff = likely_cutoff(now, doubts, places)
-  blocking = doubts.filter(doubt => doubt.is_blocking)
-  may_guess = leeway.remains(known, now)
 
   // Only pages can rule out a supplier that hasn't been seen. They come first, since they may bring
   // the missing scores for nothing.
-  if now.unseen_high is some(high) and (F64(high) >= cutoff or not may_guess) {
-    return steepest_page(known)
-  }
+  if now.unseen_high is some(high) and F64(high) >= cutoff { return steepest_page(known) }
 
+  blocking = doubts.filter(doubt => doubt.is_blocking)
   leader = blocking.max_by(doubt => doubt.high) else return steepest_page(known)
-
   margins = blocking
     .filter(doubt => doubt.side == leader.side and doubt.high >= min(cutoff, leader.high))
     .map(doubt => doubt.high - cutoff)
-  should_page = if may_guess {
-    is_paging_cheaper(margins, trend_of(known, leader.side))
-  } else {
-    // The rest of the pages and a lookup for each are both sure to end this ranking's doubts.
-    known.readings.of(leader.side).pages_left() <= doubts.count(doubt => doubt.side == leader.side)
+  if is_paging_cheaper(margins, trend_of(known, leader.side)) {
+    return Question { side: leader.side }
   }
 
-  if should_page { return Question { side: leader.side } }
+  Question { side: leader.side, lookup: leader.id }
+}
+
+// Pages until nobody unseen can win. A ranking's doubts are then sure to be ended by the rest of
+// its pages, or by a lookup for each, so it takes whichever is fewer requests.
+fn sure_finish(known: Knowledge, now: Standings) -> Question {
+  proved require known.gives_bounds(now.contenders)
+
+  if now.unseen_high is not none { return steepest_page(known) }
+
+  doubts = doubts_among(now.contenders, known)
+  blocking = doubts.filter(doubt => doubt.is_blocking)
+  leader = blocking.max_by(doubt => doubt.high) else return steepest_page(known)
+  lookups = doubts.count(doubt => doubt.side == leader.side)
+  if known.readings.of(leader.side).pages_left() <= lookups {
+    return Question { side: leader.side }
+  }
+
   Question { side: leader.side, lookup: leader.id }
 }
 
@@ -119,7 +143,7 @@ fn likely_cutoff(now: Standings, doubts: [Doubt], places: Places) -> F64 {
   exact = now.contenders.filter(each => each.is_exact()).map(each => F64(each.low))
   var low = F64(now.cutoff)
   var high = F64(now.contenders.max_by(each => each.high)?.high else now.cutoff)
-  for _ in 0..24 {
+  for _ in 0..cutoff_halvings {
     middle = (low + high) / 2.0
     expected =
       F64(exact.count(score => score >= middle)) + doubts.sum(doubt => doubt.chance_of(middle))

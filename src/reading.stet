@@ -126,7 +126,7 @@ pub fn Reading.pages_left(self) -> Size {
   (@total - @depth()).ceil_div(@depth().ceil_div(@page_ends.size))
 }
 
-pub fn Reading.page_count(self) -> Int { @page_ends.size + @pages_left() }
+pub fn Reading.estimated_total_pages(self) -> Int { @page_ends.size + @pages_left() }
 
 pub fn Reading.known_score(self, id: Id) -> Score? { @paged.get(id) else @looked_up.get(id) }
 
