@@ -120,12 +120,15 @@ pub fn Reading.ceiling_at(self, depth: Size) -> Score {
   if depth == @depth() { @ceiling() } else { @top[..depth].last()?.score else max_score }
 }
 
-// Returns how many more pages the ranking has, going by those so far, or 0 if it's unread.
+// Returns how many more pages the ranking has, going by those so far, or 0 if it's unread. It's
+// exact while the service keeps to one page size, which the limit on requests relies on. If the
+// pages have differed, their average size is rounded up, since a page holds whole entries.
 pub fn Reading.pages_left(self) -> Size {
   if @page_ends.is_empty() or @top.is_empty() or @depth() >= @total { return 0 }
   (@total - @depth()).ceil_div(@depth().ceil_div(@page_ends.size))
 }
 
+// Returns how many pages the whole ranking has, going by those so far.
 pub fn Reading.estimated_total_pages(self) -> Int { @page_ends.size + @pages_left() }
 
 pub fn Reading.known_score(self, id: Id) -> Score? { @paged.get(id) else @looked_up.get(id) }

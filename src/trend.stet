@@ -23,6 +23,9 @@ pub fn of(read: Reading, weight: Weight) -> Trend {
 
   top = read.top[..]
   last = top.size - 1
+
+  // This only turns a rate per entry into one per page, so it isn't rounded to whole entries, as
+  // the size behind `pages_left` is. The two are the same unless the pages have differed in size.
   page_size = F64(top.size) / F64(read.page_ends.size)
   pages_left = F64(read.pages_left())
 
