@@ -5,7 +5,10 @@ import ./reading { Reading }
 import ./saved_form { Flaw, Hashes }
 
 // How long a save waits for its turn, at each try. The clock runs on while a run is suspended, so
-// the try that it was in may run out of time, though nothing is wrong once it's resumed.
+// the try that it was in may run out of time, though nothing is wrong once it's resumed. One wait
+// of 30 s would leave no time to try again, so half is kept for a second try, which may find
+// another run saving. The run could be suspended in that one instead, so there's a third. The 30 s
+// are spent by then, so it only takes a turn that's free.
 const waits: [Duration; 3] = [15s, 15s, 0s]
 
 // Stet gives each file operation this long.
@@ -13,6 +16,9 @@ const disk_time_limit: Duration = 30s
 
 // `readings` is what this run found in the file, or last saved there.
 pub type SavedFile { path: Path, hashes: Hashes, pub readonly readings: Readings }
+
+// How one try at writing the file ended. Only one that ran out of time is worth repeating.
+type Attempt = written | out_of_time(Flaw) | failed(Flaw)
 
 pub fn open(path: Path, hashes: Hashes) -> SavedFile {
   contents = io.read(path) catch e {
@@ -34,15 +40,17 @@ pub fn SavedFile.save(edit self, take now: Readings) {
 
   if now == @readings { return }
   for at, wait in waits {
-    flaw = @try_to_write(now, wait) else break
-    if at == waits.size - 1 { fail flaw }
+    match @try_to_write(now, wait) {
+      :written => break
+      :out_of_time(_) if at < waits.size - 1 => continue
+      :out_of_time(flaw) | :failed(flaw) => fail flaw
+    }
   }
 
   @readings = now
 }
 
-// Returns why it ran out of time, or none if it wrote the file. It fails for any other reason.
-fn SavedFile.try_to_write(self, now: Readings, wait: Duration) -> Flaw? {
+fn SavedFile.try_to_write(self, now: Readings, wait: Duration) -> Attempt {
   start = Clock.monotonic()
   var got_turn = false
   io.update(@path, wait: wait, contents => {
@@ -56,14 +64,23 @@ fn SavedFile.try_to_write(self, now: Readings, wait: Duration) -> Flaw? {
     held.quality = merged(held.quality, @readings.quality, now.quality)
     held.punctuality = merged(held.punctuality, @readings.punctuality, now.punctuality)
     saved_form.encode(held, @hashes).into_bytes()
-  }) catch io.Error(e) {
-    if e.reason is :busy and not got_turn { return Flaw { message: "another run is using it" } }
-    flaw = Flaw { message: "{e.reason}" }
-    if Clock.monotonic() - start >= disk_time_limit { return flaw }
-    fail flaw
+  }) catch failure {
+    return match failure {
+      Flaw(flaw) => :failed(flaw)
+      io.Error(e) if e.reason is :busy and not got_turn =>
+        :out_of_time(Flaw { message: "another run is using it" })
+      io.Error(e) => {
+        flaw = Flaw { message: "{e.reason}" }
+        if Clock.monotonic() - start >= disk_time_limit {
+          :out_of_time(flaw)
+        } else {
+          :failed(flaw)
+        }
+      }
+    }
   }
 
-  none
+  :written
 }
 
 // Returns what to save of a ranking that this run has taken from `was` to `now`, when the file has

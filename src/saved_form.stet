@@ -17,7 +17,7 @@ Rankings is Json {
 // Stands for the two services' URLs, which mustn't be saved, since they may hold a key.
 pub type Hashes { quality: Text, punctuality: Text }
 
-// Why a file can't be used.
+// Why a file was refused, or why a save failed.
 pub data Flaw { message: Text }
 
 pub fn Hashes.of(quality_url: Str, punctuality_url: Str) -> Hashes {
