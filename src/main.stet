@@ -12,7 +12,7 @@ import ./knowledge { Weight, Weights }
 import ./report
 import ./saved_file { SavedFile }
 import ./saved_form { Hashes }
-import ./search { Goal, Reuse, Services }
+import ./search { Goal, Outcome, Reuse, Services }
 import ./service
 import ./standings { Places }
 
@@ -58,9 +58,16 @@ fn connect(options: Options) -> Services {
   }
 }
 
-fn complain(exit: Exit, message: Str) -> u8 {
-  io.report(exit.code, "best-ten: {system.unquoted_line(message)}")
+// Several things can go wrong in one search, and the first that's listed here gives the exit code.
+fn exit_after(outcome: Outcome, is_output_lost: Bool) -> Exit {
+  if outcome.unsaved is not none { return :not_saved }
+  if is_output_lost { return :output_lost }
+  if outcome.failure is not none { return :service_failed }
+  if outcome.verdict is :open(_) { return :out_of_requests }
+  :final
 }
+
+fn complain(message: Str) { Log.line("best-ten: {system.unquoted_line(message)}") }
 
 fn main() -> u8 {
   // There's one search, for what the buyer asked, and no other way to make a request.
@@ -122,14 +129,16 @@ fn main() -> u8 {
 
   options = cli.read<Options>("best-ten") catch e { return cli.report(e) }
   services = connect(options) catch _ {
-    return complain(:bad_option, "--quality and --punctuality must each be an http or https URL")
+    complain("--quality and --punctuality must each be an http or https URL")
+    return Exit.bad_option.code
   }
 
   var file: SavedFile? = none, reuse = Reuse.nothing
   if options.saved is some(name) {
     hashes = Hashes.of(options.quality.text(), options.punctuality.text())
     file = saved_file.open(name.path(), hashes) catch flaw {
-      return complain(:file_refused, "{name.text()} can't be used: {flaw.message}")
+      complain("{name.text()} can't be used: {flaw.message}")
+      return Exit.file_refused.code
     }
 
     reuse = if options.as_saved { :as_saved } else { :once_checked }
@@ -139,18 +148,18 @@ fn main() -> u8 {
   goal = Goal { weights, places: options.top, allowance: options.allowance, reuse }
 
   outcome = with Http = client.new_pool(quiet: true) { search.run(services, goal, file) }
-  var code = if outcome.verdict is :final(_) { Exit.final.code } else { Exit.out_of_requests.code }
-  io.write_stdout(report.text(outcome, goal, options.both_scores)) catch e {
-    code = complain(:output_lost, "the output is incomplete: {e.text()}")
-  }
+  var lost: io.Error? = none
+  io.write_stdout(report.text(outcome, goal, options.both_scores)) catch e { lost = e }
 
-  if code != Exit.output_lost.code and outcome.failure is some(failure) {
-    code = complain(:service_failed, "the {failure.side.name} service: {failure.trouble.message}")
+  if lost is some(e) {
+    complain("the output is incomplete: {e.text()}")
+  } else if outcome.failure is some(failure) {
+    complain("the {failure.side.name} service: {failure.trouble.message}")
   }
 
   if outcome.unsaved is some(flaw) and options.saved is some(name) {
-    code = complain(:not_saved, "{name.text()} couldn't be saved: {flaw.message}")
+    complain("{name.text()} couldn't be saved: {flaw.message}")
   }
 
-  code
+  exit_after(outcome, is_output_lost: lost is not none).code
 }

@@ -286,6 +286,11 @@ class Faults(unittest.TestCase):
     def test_a_final_list_that_could_not_be_written_is_not_a_success(self):
         assert run(SAMPLE, EVEN, 50, stdout=self.closed_pipe()).code == 4
 
+    def test_lost_output_is_reported_in_place_of_a_failed_service(self):
+        reply = b"HTTP/1.1 404 Not Found\r\nContent-Length: 0\r\n\r\n"
+        done = run(SAMPLE, EVEN, 50, fault=lambda _: reply, stdout=self.closed_pipe())
+        assert done.code == 4 and re.fullmatch("best-ten: the output is incomplete: .*\n", done.stderr), done
+
     def test_a_request_whose_kept_connection_closed_is_not_resent_uncounted(self):
         expect_final(SAMPLE, ("0.9", "0.1"), 50, fault=lambda number: b"" if number % 7 == 0 else None)
 
