@@ -356,7 +356,9 @@ pub spec fn Reading.is_true_of(self, ranking: [Entry]) -> Bool {
     and (every id, score in @looked_up { score == score_in(ranking, id) })
 }
 
-// So an emptied reading can go on with whichever edition comes next.
+// This backs the rule that editions are never mixed. `add_page` and `add_lookup` claim that an
+// answer from another edition leaves the reading unread, and this shows that "unread" means enough:
+// nothing is left that could be false of the next edition. It's proved though nothing calls it.
 pub proof fn unread_is_true_of_any(read: Reading, ranking: [Entry]) {
   claim if read.is_unread() and is_ranking(ranking) { read.is_true_of(ranking) }
 }
