@@ -4,7 +4,7 @@
 //
 // The first sure finish is to read both rankings in full, which takes F pages. Guessing stops once
 // there have been F lookups. No page is read twice, and `sure_finish` takes no more requests than
-// there are pages left, so the rest of the run comes to at most F too. That makes 2F, and 2 checks.
+// there are pages left, so all the other requests come to at most F. That makes 2F, and 2 checks.
 //
 // The second starts at any point when nobody unseen can win, and is to look up each of the R
 // contenders whose score is still a range. From there on, no new range appears. Each lookup closes

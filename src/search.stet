@@ -40,15 +40,10 @@ pub fn run(services: Services, goal: Goal, take file: SavedFile?) -> Outcome {
   // two editions that it names, and so is each score that it knows. Nothing is supposed of what was
   // saved from any other edition.
   claim every full: Editions {
-    if came_from(full.quality, result.known, :quality, services.quality, old file)
-        and came_from(
-          full.punctuality,
-          result.known,
-          :punctuality,
-          services.punctuality,
-          old file,
-        ) {
-      result.verdict.is_right_for(full, goal.weights, goal.places) and result.known.is_true_of(full)
+    known = result.known
+    if came_from(full.quality, known, :quality, services.quality, old file)
+        and came_from(full.punctuality, known, :punctuality, services.punctuality, old file) {
+      result.verdict.is_right_for(full, goal.weights, goal.places) and known.is_true_of(full)
     }
   }
 
