@@ -1,13 +1,14 @@
 # Best Ten From Two Rankings
 
-Finds the best ten suppliers by a weighted sum of their scores from two slow services, one that ranks by quality and one by punctuality. It reads both from the top, looks up single scores when that should cost fewer requests than paging on, and stops as soon as nothing unread could change the list.
+This command is for a buyer who wants the best ten suppliers by quality and punctuality, when two slow services each rank thousands of them by one of those. It combines each supplier's two scores under the buyer's weights. It reads both rankings from the top, looks up single scores when that should cost fewer requests than paging on, and stops as soon as nothing unread could change the list.
 
 ## Running it
 
-Build it, start the two demo services, which rank 5,000 suppliers, and ask:
+These lines build the command, start two demo services that rank 5,000 suppliers, wait until they're listening, and ask for the list. The demo stops by itself after ten minutes.
 
     stet build -o tmp/best-ten
     python3 demo/services.py 8470 &
+    curl --silent --retry 5 --retry-connrefused --output /dev/null http://127.0.0.1:8470
     tmp/best-ten --quality http://127.0.0.1:8470/quality \
       --punctuality http://127.0.0.1:8470/punctuality \
       --quality-weight 0.8 --punctuality-weight 0.2
@@ -69,7 +70,7 @@ With `--saved FILE`, each usable answer is saved as it comes, and later runs go 
 
 `Requests` and the allowance count this run alone. `Reused` counts the answers that were in the file at the start and still count at the end.
 
-- A saved ranking counts for nothing, and shows as `(unread)`, until it's checked by asking for its first page, which costs one request. If that's from the saved edition, all of its saved answers count. If it's from another, they're dropped. If it contradicts them, they're dropped and the service has failed.
+- A saved ranking counts for nothing, and shows as `(unread)`, until it's checked by asking for its first page, which costs one request. If that's from the saved edition, all of its saved answers count. If it's from another, they're dropped.
 - With `--as-saved` there are no checks, so a list that the file settles costs nothing, even with the services down. It may be an old list, and the last line ends with `(editions not checked)`.
 - If saving fails, no more requests are made, and the report is printed as it stands.
 - Runs may be killed, or share a file at the same time. A killed run loses at most its last request.
@@ -97,49 +98,45 @@ The file is one JSON object, with `quality` and `punctuality` each left out if n
 
 ## What's proved, and what's only tested
 
-These are proved of the whole search, under your weights and places, however it ends and however often editions change or requests fail. They suppose only that the answers from the two editions that it ends with are honest, whether saved or fresh. If a ranking ends unread, they hold whatever is in it.
+### What you can rely on
 
-- A final list has exactly the suppliers, places and ties that reading those two editions in full would give. So no score from another edition affects it.
-- When the list is open, each supplier who belongs on it is a contender, or is within the bound for those not yet seen.
-- Each winner's and contender's real score is within its bounds.
-- With `--both-scores`, each winner's real quality and punctuality are what its row says, or within the range that it gives. A score that the search holds is given exactly.
+It's proved that **a list that's called final is the one that reading both rankings in full would give**, with the same suppliers, places and ties, under your weights. It's the list of the two editions that the search ends with, so no score from another edition affects it. If the list isn't final, everyone who belongs on it is a contender, or is within the bound for those not yet seen. Each listed supplier's real score is within its bounds. The same goes for the two scores that `--both-scores` adds, which are exact if the search holds them.
 
-These are proved whatever the services answer:
+All of that holds however the search ends, and however often editions change or requests fail. It supposes only that the answers from those two editions are honest, whether they're saved or fresh. If a ranking ends unread, it holds whatever is in that ranking.
 
-- A request is only made while the bounds leave the list open. Those bounds take a missing score to be anything from 0 to its ranking's *ceiling*, the most that a supplier further down could score.
-- No more requests are made than the allowance, and every try is counted. The search only stops with the list open if the allowance is spent, or it reports a failed service or a failed save.
-- No request follows a failure that's judged not worth another try, or that's read as asking for a wait of over a minute.
-- No request follows the fifth answer that drops the same ranking for being from another edition than it asked for. The search then ends with that service failed and its ranking unread.
-- The search never panics, and judging the list and choosing a request always end.
-- Without `--as-saved`, the search only ends with an edition that its service gave as the current one in this run. With it, all that was saved counts by the first request.
-- With a file, all that's known is handed over to be saved before each request and at the end. No request follows a save that failed, and the exit code is then 4.
-- The times that a save allows for other runs to finish with the file add up to at most 30 seconds.
-- A file that's refused at the start gives exit code 2, with no request, no report and no write.
-- The report begins with `Final` just when the list is final. Its table gets a row for each winner or contender, and one for those not yet seen if they could still win. No number in those rows is rounded.
-- A winner's row has the two extra scores just when `--both-scores` is given, and the same place, id and combined score either way.
-- The command searches at most once, with the weights, places and allowance from its options, and prints that search's report. Apart from `--help`, it only exits with 0 after printing a final list, and with 1 after printing an open one with the allowance spent.
+The following are proved whatever the services answer.
 
-These are proved of single steps. That the command takes each step when it should, and uses its result, is only tested:
+- **Your allowance is kept.** Every try is counted, and none goes beyond the allowance. A request is only made while the bounds leave the list open. Those bounds take a missing score to be anything from 0 to its ranking's *ceiling*, the most that a supplier further down could score.
+- **The search stops for a reason.** It never panics, and only leaves the list open if the allowance is spent, or it reports a failed service or a failed save. No request follows a failed save, a failure that's judged not worth another try, or one that's read as asking for a wait of over a minute. Nor does one follow a ranking's fifth change of edition, which leaves that service failed and its ranking unread.
+- **The report is that of your search.** The command searches at most once, with your weights, places and allowance, and its report begins with `Final` just when the list is final. The table has a row for each winner or contender, and one for those not yet seen if they could still win, and no number in it is rounded. A winner's row has the two extra scores just when you ask for them, and the same place, id and combined score either way.
+- **Exit codes 0 and 1 mean what they say.** Apart from `--help`, 0 only follows a final list that was printed, and 1 an open list that was printed with the allowance spent. A failed save gives 4. A file that's refused at the start gives 2, with no request, no report and no write.
+- **Saved editions are checked.** Without `--as-saved`, the search only ends with an edition that its service gave as the current one in this run. With it, all that was saved counts by the first request.
+- **Saving isn't put off.** All that's known is handed over to be saved before each request and at the end. The times that a save allows for other runs add up to at most 30 seconds.
 
-- Choosing a request never picks a known score, or a ranking that has been read to its end. Nor does it pick a ranking whose weight or ceiling is 0, while the other could still narrow a bound.
-- Loading a ranking's saved answers leaves none out, and fails if they mix editions.
-- A check that confirms the edition keeps every saved score.
-- Any other answer is kept, unless it's from another edition or is found to be a contradiction. Then all that was read of that ranking is dropped.
-- An honest answer from a service, including a check, is never taken for a contradiction.
+Some single steps are proved too, though it's only tested that the command takes each one when it should, and uses its result. Judging the list and choosing a request always end. The choice is never a known score or a ranking that has been read to its end, nor a ranking whose weight or ceiling is 0 while the other could still narrow a bound. Loading a ranking's saved answers leaves none out and fails if they mix editions, and a check that confirms the edition keeps every saved score. Any other answer is kept, unless it's from another edition or is found to be a contradiction, which drops all that was read of that ranking. An honest answer is never taken for a contradiction.
 
-The proofs start from the options and the answers once they've been parsed, and stop at the rows of the table and at the call that saves. They don't say that a whole run ends or that printing the report never panics, and they rely on the claims of Stet's libraries.
+### What's only tested
 
-These are only tested, against a model that reads everything, fake services that fail and change editions, and real sockets:
+The proofs start once the options and the answers have been parsed, and stop at the rows of the table and at the call that saves. They rely on the claims of Stet's libraries, and they don't say that a whole run ends or that printing the report never panics. The rest is tested against a model that reads everything, fake services that fail and change editions, and real sockets.
 
-- Accepting valid options, sending each request to the right URL, reading the JSON, and that no usable answer is thrown away.
-- Laying out the table so that each id can be read back exactly, showing upper bounds once there are any, the lines that give the editions, the requests and the reused answers, and the other exit codes.
-- That `--both-scores` changes no request, and nothing in the report of a list that isn't final.
-- That a ranking's ceiling is no higher than the last score on its pages, or 0 after the last page. Generated searches are stopped at every request, and each report has to match a model of what had been answered by then.
-- The file: its JSON, which files are refused, that what's handed over is written and reads back, that a failed write is noticed, and that a run that changes nothing writes nothing. Generated series of runs have to match a model's reports and file.
-- Never paying twice over several runs, and that a split search makes just the requests of a whole one.
-- Runs that are killed or suspended, lose power, meet a failing disk or overlap, in simulation. Overlapping runs are also tried for real.
-- Retries: which statuses and failures may pass, reading Retry-After, counting the tries in a row, and really waiting. Only the function that chooses each wait is proved.
-- That four changes of edition don't end a search.
-- Noticing a service that contradicts itself. One that's wrong without contradicting what was read can't be noticed, and lookups aren't counted against its total. A check only sees the first page, so it misses a later score that has changed under the same edition name.
-- The limit of twice a sure finish, plus 20. Generated series of searches have to keep it, both with the real guesses and with deliberately bad ones.
-- The choice between a page and a lookup within that limit. A poor choice can't change a final list. On 21 tested mixes of data and weights, it spends at most two requests more than the better of only paging and always looking up. Where most of a ranking is tied above 0, it can spend several times as many.
+- **What a run costs is only tested.** Generated series of searches have to keep the limit of twice a sure finish plus 20, both with the real guesses and with deliberately bad ones. On 21 mixes of data and weights, the command spends at most two requests more than the better of only paging and always looking up. Tests also check that no answer is paid for twice, that a split search makes just the requests of a whole one, and that `--both-scores` changes no request.
+- **That the bounds are tight is only tested.** A ranking's ceiling should be the last score on its pages, or 0 after the last page, and no usable answer should be thrown away. Generated searches are stopped at every request, and each report has to match a model of what had been answered by then.
+- **Talking to the services is only tested.** That covers sending each request to the right URL, reading the JSON, noticing a contradiction, and going on after four changes of edition. It also covers retries, of which only the function that chooses each wait is proved.
+- **The file itself is only tested.** That covers its JSON, which files are refused, that what's handed over is written and reads back, that a failed write is noticed, and that a run that changes nothing writes nothing. In simulations, runs are killed or suspended, lose power, meet a failing disk and overlap. Overlapping runs are also tried for real.
+- **The rest of the command line and the report is only tested.** That covers accepting valid options, laying out the table so that ids can be read back, showing upper bounds once there are any, the lines below the table, the other exit codes, and that `--both-scores` leaves an open list as it is.
+
+## Known limits
+
+- A service that's wrong without contradicting what was read can't be noticed. In particular, a check only sees the first page, so it misses a score that's corrected further down under the same edition name.
+- One answer that contradicts its edition, even in a check, drops all that's read or saved of that ranking. Its service has then failed.
+- If overlapping runs have different editions of a ranking, or answers that disagree, the last to save it wins. So a slow run can save an older edition over a newer one.
+- A service that closes connections without saying so costs extra tries, which count against the allowance.
+- The command guesses that unread scores keep falling, so it can page through a long tie where lookups would do. With the demo's punctuality, every quality at 100 and the default options, it takes 41 requests where 12 would be enough.
+- Ids that differ only in how an accent is encoded look alike in a report, and an id can look like `(anyone not yet seen)`.
+- From 1,000 up, the counts of pages and lookups have commas, and the total has none, as in `Requests: 1560 of 20000 (1,044 pages, 516 lookups)`.
+
+## Working on it
+
+Start with src/search.stet, which has the search's loop and most of the claims above. It asks src/knowledge.stet whether the list is settled, and src/plan.stet what to request next. NOTES.md has the rules that a change has to keep.
+
+Each module's tests are beside it. Those in src/end_to_end/ run the whole command against the fake services in src/testing/, and compare it with the model in src/model.tests. test/run.py tries the built program over real sockets. To check everything, run `stet prove --thorough` and then `stet test --thorough --scripts`.
